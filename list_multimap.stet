@@ -1,0 +1,78 @@
+part of multimap
+
+// A map from each key to a list of values, which keeps repeats and the order they were added in.
+pub type ListMultimap<K: Key + Copy + Owned, V> {
+  // Each key with its values. `for key, values in multimap.groups` visits them without copying.
+  pub readonly groups: Map<K, List<V>>,
+  // The number of pairs, counting repeats.
+  pub readonly size: Size,
+}
+  // No key is left without values.
+  claim every _, values in @groups { values.size > 0 }
+  claim @size == @groups.entry_list().sum(entry => entry.value.size)
+
+// Two are equal if each key has the same values in the same order. The order of keys is ignored.
+ListMultimap is Equal
+
+pub fn ListMultimap.new() -> ListMultimap<K, V> {
+  claim every key: K { result.get(key).size == 0 }
+
+  ListMultimap { groups: Map(), size: 0 }
+}
+
+// Returns the key's values in order. There are none if the key isn't present.
+pub fn ListMultimap.get(self, key: K) -> [V] {
+  from self
+
+  values = @groups.get(key) else return []
+  values
+}
+
+pub fn ListMultimap.has_key(self, key: K) -> Bool {
+  claim result == (@get(key).size > 0)
+
+  @groups.has(key)
+}
+
+// Searches the key's values from the first.
+pub fn ListMultimap.has<K, V: Equal>(self, key: K, value: V) -> Bool { @get(key).has(value) }
+
+pub fn ListMultimap.is_empty(self) -> Bool { @groups.is_empty() }
+
+pub fn ListMultimap.key_count(self) -> Size { @groups.size }
+
+// Returns each key once.
+pub fn ListMultimap.keys(self) -> List<K> { @groups.keys() }
+
+// Returns a copy of every pair, key by key.
+pub fn ListMultimap.pairs<K, V: Copy>(self) -> List<(K, V)> {
+  var pairs = List<(K, V)>()
+  for key, values in @groups {
+    for value in values { pairs.push((key, value)) }
+  }
+
+  pairs
+}
+
+// Puts a value after the key's others.
+pub fn ListMultimap.add(edit self, key: K, take value: V) {
+  claim identical(@get(key), (old self).get(key) + [old value])
+  claim every other: K {
+    other == key or identical(@get(other), (old self).get(other))
+  }
+
+  @groups.get_or_insert(key, []).push(value)
+  @size += 1
+}
+
+// Puts the values after the key's others. If there are none, the key isn't added.
+pub fn ListMultimap.add_all(edit self, key: K, take values: List<V>) {
+  claim identical(@get(key), (old self).get(key) + old values)
+  claim every other: K {
+    other == key or identical(@get(other), (old self).get(other))
+  }
+
+  if values.is_empty() { return }
+  @size += values.size
+  @groups.get_or_insert(key, []).append(values)
+}
