@@ -20,6 +20,47 @@ pub fn ListMultimap.new() -> ListMultimap<K, V> {
   ListMultimap { groups: Map(), size: 0 }
 }
 
+pub fn ListMultimap.of_pairs(take pairs: List<(K, V)>) -> ListMultimap<K, V> {
+  claim every key: K { identical(result.get(key), values_under(old pairs, key)) }
+
+  var multimap = ListMultimap<K, V>.new()
+  for at, (key, value) in take pairs {
+    invariant every other: K {
+      identical(multimap.get(other), values_under((old pairs)[..at], other))
+    }
+
+    multimap.add(key, value)
+  }
+
+  multimap
+}
+
+// Puts a copy of each item under its key, in order. It stops at the first failure of key_of.
+pub fn ListMultimap.group_by<K, V: Copy, E>(
+  items: [V],
+  key_of: fn(V) -> K fails E,
+) -> ListMultimap<K, V> fails E {
+  claim if succeeds {
+    every key: K {
+      identical(result.get(key), items.filter(item => key_of(item) == key))
+    }
+  }
+
+  var multimap = ListMultimap<K, V>.new()
+  for item in items { multimap.add(key_of(item), item) }
+  multimap
+}
+
+// The same as group_by, for what an iterator yields. It also stops if the iterator fails.
+pub fn ListMultimap.group_iterator_by<K, V, I: Iterator of V, E>(
+  take items: I,
+  key_of: fn(V) -> K fails E,
+) -> ListMultimap<K, V> fails I.Failure | E {
+  var multimap = ListMultimap<K, V>.new()
+  for item in take items { multimap.add(key_of(item), item) }
+  multimap
+}
+
 // Returns the key's values in order. There are none if the key isn't present.
 pub fn ListMultimap.get(self, key: K) -> [V] {
   from self
@@ -75,4 +116,9 @@ pub fn ListMultimap.add_all(edit self, key: K, take values: List<V>) {
   if values.is_empty() { return }
   @size += values.size
   @groups.get_or_insert(key, []).append(values)
+}
+
+// The values that the pairs have for one key, in order.
+spec fn values_under<K: Equal + Exact, V: Exact>(pairs: [(K, V)], key: K) -> [V] {
+  pairs.filter(pair => pair.0 == key).map(pair => pair.1)
 }
