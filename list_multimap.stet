@@ -118,6 +118,100 @@ pub fn ListMultimap.add_all(edit self, key: K, take values: List<V>) {
   @groups.get_or_insert(key, []).append(values)
 }
 
+// Removes the first of the key's values that equals this one, and returns whether there was one.
+// If no value is left, the key goes too, as in remove_key.
+pub fn ListMultimap.remove<K, V: Equal>(edit self, key: K, value: V) -> ignorable Bool {
+  spec before = (old self).get(key)
+
+  claim result == before.has(value)
+  claim identical(
+    @get(key),
+    if before.find(value) is some(at) { before.without(at) } else { before },
+  )
+  claim every other: K {
+    other == key or identical(@get(other), (old self).get(other))
+  }
+
+  edit values = @groups.get(key) else return false
+  at = values.find(value) else return false
+  _ = values.remove(at)
+  if values.is_empty() { _ = @groups.swap_remove(key) }
+  @size -= 1
+  true
+}
+
+// Removes a key and returns its values. The last key takes its place in the order of keys, so use
+// retain where that order has to be kept.
+pub fn ListMultimap.remove_key(edit self, key: K) -> ignorable List<V> {
+  claim identical(result, (old self).get(key)) and @get(key).size == 0
+  claim every other: K {
+    other == key or identical(@get(other), (old self).get(other))
+  }
+
+  values = @groups.swap_remove(key) else return []
+  @size -= values.size
+  values
+}
+
+// Gives a key just these values, and returns the ones that it had. The key keeps its place, unless
+// there are no values, which removes it.
+pub fn ListMultimap.replace(edit self, key: K, take values: List<V>) -> ignorable List<V> {
+  claim identical(result, (old self).get(key)) and identical(@get(key), old values)
+  claim every other: K {
+    other == key or identical(@get(other), (old self).get(other))
+  }
+
+  if values.is_empty() { return @remove_key(key) }
+  @size += values.size
+  replaced = @groups.put(key, values) else []
+  @size -= replaced.size
+  replaced
+}
+
+// Keeps only the pairs that pass the test, and the keys that still have a value, both in order.
+pub fn ListMultimap.retain(edit self, should_keep: fn(K, V) -> Bool) {
+  claim every key: K {
+    identical(@get(key), (old self).get(key).filter(value => should_keep(key, value)))
+  }
+
+  for key, edit values in @groups {
+    invariant every other: K { @groups.has(other) == (old @groups).has(other) }
+    invariant every other, before in old @groups {
+      identical(
+        @groups.get(other),
+        some(
+          if _rest.has(other) { before } else { before.filter(value => should_keep(other, value)) }
+        ),
+      )
+    }
+
+    @size -= values.size
+    values.retain(value => should_keep(key, value))
+    @size += values.size
+  }
+
+  @groups.retain((_, values) => not values.is_empty())
+}
+
+// Returns a copy with only the pairs that pass the test. It stops at the test's first failure.
+pub fn ListMultimap.filter<K, V: Copy, E>(
+  self,
+  should_keep: fn(K, V) -> Bool fails E,
+) -> ListMultimap<K, V> fails E {
+  claim if succeeds {
+    every key: K {
+      identical(result.get(key), @get(key).filter(value => should_keep(key, value)))
+    }
+  }
+
+  var kept = ListMultimap<K, V>.new()
+  for key, values in @groups {
+    kept.add_all(key, values.filter(value => should_keep(key, value)))
+  }
+
+  kept
+}
+
 // The values that the pairs have for one key, in order.
 spec fn values_under<K: Equal + Exact, V: Exact>(pairs: [(K, V)], key: K) -> [V] {
   pairs.filter(pair => pair.0 == key).map(pair => pair.1)

@@ -6,3 +6,11 @@ import ./multimap { ListMultimap }
 pub fn list_by_size(words: [Text]) -> ListMultimap<Int, Text> {
   ListMultimap.group_by(words, word => word.size)
 }
+
+pub fn retain_longer_in_list(edit words: ListMultimap<Int, Text>) {
+  words.retain((size, word) => word.size > size)
+}
+
+pub fn filter_longer_in_list(words: ListMultimap<Int, Text>) -> ListMultimap<Int, Text> {
+  words.filter((size, word) => word.size > size)
+}
