@@ -1,5 +1,5 @@
 // This file is only here for its proofs, and the package's users can't import it.
-import ./multimap { ListMultimap }
+import ./multimap { ListMultimap, SetMultimap }
 
 // The claims of a function that takes a closure are only proved if something calls it.
 
@@ -13,4 +13,8 @@ pub fn retain_longer_in_list(edit words: ListMultimap<Int, Text>) {
 
 pub fn filter_longer_in_list(words: ListMultimap<Int, Text>) -> ListMultimap<Int, Text> {
   words.filter((size, word) => word.size > size)
+}
+
+pub fn set_by_size(words: [Text]) -> SetMultimap<Int, Text> {
+  SetMultimap.group_by(words, word => word.size)
 }

@@ -1,4 +1,4 @@
-import multimap { ListMultimap }
+import multimap { ListMultimap, SetMultimap }
 
 data Sale { town: Text, cents: Int }
 data BadNumber { text: Text }
@@ -43,4 +43,25 @@ test "a failure of the key function or the iterator reaches the caller" {
   texts: List<Text> = ["1", "x", "y"]
   expect ListMultimap.group_by(texts, text => number_in(text)) fails BadNumber { text: "x" }
   expect ListMultimap.group_iterator_by(Numbers { texts }, n => n % 2) fails BadNumber { text: "x" }
+}
+
+test "each set is the distinct items that have its key" (items: List<u8>) {
+  groups = SetMultimap.group_by(items, item => item % 3)
+  for key in u8(0)..3 {
+    expect groups.get(key) == Set.of(items.filter(item => item % 3 == key))
+  }
+
+  expect groups.size == Set.of(items).size
+  expect groups == SetMultimap.of_pairs(items.map(item => (item % 3, item)))
+}
+
+test "an iterator's items are grouped into sets" {
+  by_size = SetMultimap.group_iterator_by("to be or not to be".words(), word => word.size)
+  expect by_size.pairs() == [(2, "to"), (2, "be"), (2, "or"), (3, "not")]
+}
+
+test "a failure reaches the caller when grouping into sets" {
+  texts: List<Text> = ["1", "x", "y"]
+  expect SetMultimap.group_by(texts, text => number_in(text)) fails BadNumber { text: "x" }
+  expect SetMultimap.group_iterator_by(Numbers { texts }, n => n % 2) fails BadNumber { text: "x" }
 }

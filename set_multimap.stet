@@ -1,0 +1,130 @@
+part of multimap
+
+// A map from each key to a set of values. It holds each pair once, so it serves as a relation.
+pub type SetMultimap<K: Key + Copy + Owned, V: Key + Copy> {
+  // Each key with its values. `for key, values in multimap.groups` visits them without copying.
+  pub readonly groups: Map<K, Set<V>>,
+  // The number of pairs.
+  pub readonly size: Size,
+  // What `get` lends for a key that isn't present.
+  no_values: Set<V>,
+}
+  // No key is left without values.
+  claim every _, values in @groups { values.size > 0 }
+  claim @size == @groups.entry_list().sum(entry => entry.value.size)
+  claim @no_values.size == 0
+
+// Two are equal if they have the same pairs, in any order.
+SetMultimap is Equal
+
+pub fn SetMultimap.new() -> SetMultimap<K, V> {
+  claim every key: K { result.get(key).size == 0 }
+
+  SetMultimap { groups: Map(), size: 0, no_values: Set() }
+}
+
+pub fn SetMultimap.of_pairs(take pairs: List<(K, V)>) -> SetMultimap<K, V> {
+  claim every key: K {
+    every value: V { result.has(key, value) == (old pairs).has((key, value)) }
+  }
+
+  var multimap = SetMultimap<K, V>.new()
+  for (key, value) in take pairs { multimap.add(key, value) }
+  multimap
+}
+
+// Puts a copy of each distinct item under its key. It stops at the first failure of key_of.
+pub fn SetMultimap.group_by<K, V, E>(items: [V], key_of: fn(V) -> K fails E) -> SetMultimap<K, V>
+    fails E {
+  claim if succeeds {
+    every key: K {
+      every item: V {
+        result.has(key, item) == (items.has(item) and key_of(item) == key)
+      }
+    }
+  }
+
+  var multimap = SetMultimap<K, V>.new()
+  for item in items { multimap.add(key_of(item), item) }
+  multimap
+}
+
+// The same as group_by, for what an iterator yields. It also stops if the iterator fails.
+pub fn SetMultimap.group_iterator_by<K, V, I: Iterator of V, E>(
+  take items: I,
+  key_of: fn(V) -> K fails E,
+) -> SetMultimap<K, V> fails I.Failure | E {
+  var multimap = SetMultimap<K, V>.new()
+  for item in take items { multimap.add(key_of(item), item) }
+  multimap
+}
+
+// Returns the key's values. There are none if the key isn't present.
+pub fn SetMultimap.get(self, key: K) -> read Set<V> {
+  from self
+
+  values = @groups.get(key) else return @no_values
+  values
+}
+
+pub fn SetMultimap.has_key(self, key: K) -> Bool {
+  claim result == (@get(key).size > 0)
+
+  @groups.has(key)
+}
+
+pub fn SetMultimap.has(self, key: K, value: V) -> Bool {
+  claim result == @get(key).has(value)
+
+  @groups.get(key) is some(values) and values.has(value)
+}
+
+pub fn SetMultimap.is_empty(self) -> Bool { @groups.is_empty() }
+
+pub fn SetMultimap.key_count(self) -> Size { @groups.size }
+
+// Returns each key once.
+pub fn SetMultimap.keys(self) -> List<K> { @groups.keys() }
+
+// Returns a copy of every pair, key by key.
+pub fn SetMultimap.pairs(self) -> List<(K, V)> {
+  var pairs = List<(K, V)>()
+  for key, values in @groups {
+    for value in values { pairs.push((key, value)) }
+  }
+
+  pairs
+}
+
+// Adds a pair, and returns whether it's new.
+pub fn SetMultimap.add(edit self, key: K, take value: V) -> ignorable Bool {
+  claim result == not (old self).has(key, old value)
+  claim every k: K {
+    every v: V {
+      @has(k, v) == ((old self).has(k, v) or (k == key and v == old value))
+    }
+  }
+
+  is_new = @groups.get_or_insert(key, Set()).put(value)
+  if is_new { @size += 1 }
+  is_new
+}
+
+// Pairs the key with each of the values. If there are none, the key isn't added.
+pub fn SetMultimap.add_all(edit self, key: K, take values: Set<V>) {
+  claim every k: K {
+    every v: V {
+      @has(k, v) == ((old self).has(k, v) or (k == key and (old values).has(v)))
+    }
+  }
+
+  if values.is_empty() { return }
+  if edit @groups.get(key) is some(present) {
+    @size -= present.size
+    present.add_all(values)
+    @size += present.size
+  } else {
+    @size += values.size
+    @groups[key] = values
+  }
+}
