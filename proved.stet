@@ -18,3 +18,11 @@ pub fn filter_longer_in_list(words: ListMultimap<Int, Text>) -> ListMultimap<Int
 pub fn set_by_size(words: [Text]) -> SetMultimap<Int, Text> {
   SetMultimap.group_by(words, word => word.size)
 }
+
+pub fn retain_longer_in_set(edit words: SetMultimap<Int, Text>) {
+  words.retain((size, word) => word.size > size)
+}
+
+pub fn filter_longer_in_set(words: SetMultimap<Int, Text>) -> SetMultimap<Int, Text> {
+  words.filter((size, word) => word.size > size)
+}

@@ -128,3 +128,99 @@ pub fn SetMultimap.add_all(edit self, key: K, take values: Set<V>) {
     @groups[key] = values
   }
 }
+
+// Removes a pair, and returns whether it was there. The key's last value takes its place, and if no
+// value is left, the key goes too, as in remove_key.
+pub fn SetMultimap.remove(edit self, key: K, value: V) -> ignorable Bool {
+  claim result == (old self).has(key, value)
+  claim every k: K {
+    every v: V {
+      @has(k, v) == ((old self).has(k, v) and not (k == key and v == value))
+    }
+  }
+
+  edit values = @groups.get(key) else return false
+  if not values.swap_remove(value) { return false }
+  if values.is_empty() { _ = @groups.swap_remove(key) }
+  @size -= 1
+  true
+}
+
+// Removes a key and returns its values. The last key takes its place in the order of keys, so use
+// retain where that order has to be kept.
+pub fn SetMultimap.remove_key(edit self, key: K) -> ignorable Set<V> {
+  claim every v: V { result.has(v) == (old self).has(key, v) }
+  claim every k: K {
+    every v: V { @has(k, v) == ((old self).has(k, v) and k != key) }
+  }
+
+  values = @groups.swap_remove(key) else return Set()
+  @size -= values.size
+  values
+}
+
+// Gives a key just these values, and returns the ones that it had. The key keeps its place, unless
+// there are no values, which removes it.
+pub fn SetMultimap.replace(edit self, key: K, take values: Set<V>) -> ignorable Set<V> {
+  claim every v: V { result.has(v) == (old self).has(key, v) }
+  claim every k: K {
+    every v: V {
+      @has(k, v) == if k == key { (old values).has(v) } else { (old self).has(k, v) }
+    }
+  }
+
+  if values.is_empty() { return @remove_key(key) }
+  @size += values.size
+  replaced = @groups.put(key, values) else Set()
+  @size -= replaced.size
+  replaced
+}
+
+// Keeps only the pairs that pass the test, and the keys that still have a value, both in order.
+pub fn SetMultimap.retain(edit self, should_keep: fn(K, V) -> Bool) {
+  claim every key: K {
+    every value: V {
+      @has(key, value) == ((old self).has(key, value) and should_keep(key, value))
+    }
+  }
+
+  for key, edit values in @groups {
+    invariant every k: K {
+      every v: V {
+        (@groups.get(k) is some(kept) and kept.has(v))
+          == ((old self).has(k, v) and (_rest.has(k) or should_keep(k, v)))
+      }
+    }
+
+    @size -= values.size
+    values.retain(value => should_keep(key, value))
+    @size += values.size
+  }
+
+  @groups.retain((_, values) => not values.is_empty())
+}
+
+// Returns a copy with only the pairs that pass the test. It stops at the test's first failure.
+pub fn SetMultimap.filter<K, V, E>(self, should_keep: fn(K, V) -> Bool fails E) -> SetMultimap<K, V>
+    fails E {
+  claim if succeeds {
+    every key: K {
+      every value: V {
+        result.has(key, value) == (@has(key, value) and should_keep(key, value))
+      }
+    }
+  }
+
+  var kept = SetMultimap<K, V>.new()
+  for key, values in @groups {
+    invariant every k: K {
+      every v: V {
+        kept.has(k, v) == (@has(k, v) and not _rest.has(k) and should_keep(k, v))
+      }
+    }
+
+    kept.add_all(key, values.filter(value => should_keep(key, value)))
+  }
+
+  kept
+}

@@ -1,4 +1,5 @@
 import multimap { ListMultimap }
+import ./samples { Color, Name }
 
 test "a key keeps its repeats, in the order they were added" {
   var headers = ListMultimap<Text, Text>.new()
@@ -45,10 +46,6 @@ test "filtering and replacing keep the order of keys, and removing a key moves t
   expect numbers.pairs() == [(2, 7), (2, 8), (3, 5), (4, 5)]
   expect numbers.remove_key(2) == [7, 8] and numbers.keys() == [4, 3]
 }
-
-// With so few keys and values, random steps often use the same ones.
-type Name = ann | bob | cy
-type Color = red | green | blue
 
 type Step =
   | add(Name, Color)
