@@ -2,4 +2,4 @@
 
 pub module
 
-part list_multimap, set_multimap
+part list_multimap, set_multimap, relations, proofs/lemmas

@@ -1,5 +1,5 @@
 // This file is only here for its proofs, and the package's users can't import it.
-import ./multimap { ListMultimap, SetMultimap }
+import ./multimap { ListMultimap, SetMultimap, same_pairs_are_equal }
 
 // The claims of a function that takes a closure are only proved if something calls it.
 
@@ -25,4 +25,13 @@ pub fn retain_longer_in_set(edit words: SetMultimap<Int, Text>) {
 
 pub fn filter_longer_in_set(words: SetMultimap<Int, Text>) -> SetMultimap<Int, Text> {
   words.filter((size, word) => word.size > size)
+}
+
+// Inverting a set multimap twice gives back the original.
+pub fn invert_twice(relation: SetMultimap<Int, Text>) -> SetMultimap<Int, Text> {
+  claim result == relation
+
+  twice = relation.inverted().inverted()
+  proof same_pairs_are_equal(twice, relation)
+  twice
 }
