@@ -2,4 +2,4 @@
 
 pub module
 
-part list_multimap, set_multimap, relations, proofs/lemmas
+part list_multimap, set_multimap, relations, closure, proofs/lemmas

@@ -31,3 +31,125 @@ pub proof fn same_pairs_are_equal<K: Key + Copy + Owned, V: Key + Copy>(
   prove b.size == b_keys.sum(key => a.get(key).size)
   prove a.size == b.size
 }
+
+proof fn one_step_reaches<T: Key + Copy + Owned>(relation: SetMultimap<T, T>, start: T, end: T) {
+  require relation.has(start, end)
+  claim reaches(relation, start, end)
+
+  spec route = Route { steps: 1 }
+  prove reaches_in(relation, start, end, route.steps)
+}
+
+proof fn one_more_step<T: Key + Copy + Owned>(
+  relation: SetMultimap<T, T>,
+  start: T,
+  middle: T,
+  end: T,
+) {
+  require reaches(relation, start, middle), relation.has(middle, end)
+  claim reaches(relation, start, end)
+
+  prove every route: Route {
+    if reaches_in(relation, start, middle, route.steps) { reaches(relation, start, end) }
+  } by {
+    spec longer = Route { steps: route.steps + 1 }
+    prove reaches_in(relation, start, end, longer.steps)
+  }
+}
+
+// Whether the set has all of the key's values.
+spec fn is_followed<T: Key + Copy + Owned>(
+  relation: SetMultimap<T, T>,
+  key: T,
+  set: Set<T>,
+) -> Bool {
+  every value: T {
+    if relation.has(key, value) { set.has(value) }
+  }
+}
+
+proof fn search_stays_in_reach<T: Key + Copy + Owned>(
+  relation: SetMultimap<T, T>,
+  starts: [T],
+  key: T,
+) {
+  require starts.has(key) or any_reaches(relation, starts, key)
+  claim every value: T {
+    if relation.has(key, value) { any_reaches(relation, starts, value) }
+  }
+
+  prove every value: T {
+    if relation.has(key, value) { any_reaches(relation, starts, value) }
+  } by {
+    one_step_reaches(relation, key, value)
+    prove every start in starts {
+      if reaches(relation, start, key) { reaches(relation, start, value) }
+    } by {
+      one_more_step(relation, start, key, value)
+    }
+  }
+}
+
+// A set that has the values of the starts, and of its own members, has all that the starts reach.
+proof fn search_is_complete<T: Key + Copy + Owned>(
+  relation: SetMultimap<T, T>,
+  starts: [T],
+  set: Set<T>,
+) {
+  require every x: T {
+    if starts.has(x) or set.has(x) { is_followed(relation, x, set) }
+  }
+
+  claim every end: T {
+    if any_reaches(relation, starts, end) { set.has(end) }
+  }
+
+  prove every start in starts {
+    every route: Route {
+      every end: T {
+        if reaches_in(relation, start, end, route.steps) { set.has(end) }
+      }
+    }
+  } by {
+    routes_stay_inside(relation, start, set, route.steps)
+  }
+}
+
+proof fn routes_stay_inside<T: Key + Copy + Owned>(
+  relation: SetMultimap<T, T>,
+  start: T,
+  set: Set<T>,
+  steps: Int,
+) {
+  require every x: T {
+    if x == start or set.has(x) { is_followed(relation, x, set) }
+  }
+
+  claim every end: T {
+    if reaches_in(relation, start, end, steps) { set.has(end) }
+  }
+
+  decreases steps
+
+  if steps > 1 { routes_stay_inside(relation, start, set, steps - 1) }
+}
+
+proof fn only_keys_reach<T: Key + Copy + Owned>(relation: SetMultimap<T, T>) {
+  claim every start: T {
+    every end: T {
+      if reaches(relation, start, end) { relation.groups.has(start) }
+    }
+  }
+
+  prove every start: T {
+    if not relation.groups.has(start) {
+      every end: T { not reaches(relation, start, end) }
+    }
+  } by {
+    prove every route: Route {
+      every end: T { not reaches_in(relation, start, end, route.steps) }
+    } by {
+      routes_stay_inside(relation, start, relation.no_values, route.steps)
+    }
+  }
+}

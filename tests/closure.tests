@@ -1,0 +1,66 @@
+import multimap { SetMultimap, reachable, transitive_closure }
+
+test "a key is paired with itself only if it's on a cycle" {
+  links = SetMultimap.of_pairs([('a', 'b'), ('b', 'c'), ('c', 'b'), ('c', 'd'), ('e', 'e')])
+  closure = transitive_closure(links)
+  expect closure.keys() == ['a', 'b', 'c', 'e']
+  for key in ['a', 'b', 'c'] { expect closure.get(key) == Set.of(['b', 'c', 'd']) }
+  expect closure.get('e') == Set.of(['e'])
+}
+
+test "a start is only reached if a start leads to it" {
+  links = SetMultimap.of_pairs([('a', 'b'), ('b', 'c')])
+  expect reachable(links, ['a', 'z']) == Set.of(['b', 'c'])
+  expect reachable(links, ['b', 'a', 'a']) == Set.of(['b', 'c'])
+  expect reachable(links, []).is_empty()
+}
+
+test "a long chain doesn't run out of stack" {
+  chain = SetMultimap.of_pairs(List.filled_by(100_000, n => (n, n + 1)))
+  expect reachable(chain, [0]).size == 100_000
+}
+
+type Node = Int where 0 <= it < 8
+
+// Joins two pairs into a third, until that adds nothing.
+fn plain_closure(pairs: [(Node, Node)]) -> Set<(Node, Node)> {
+  var closure = Set.of(pairs)
+  loop {
+    before = closure.keys()
+    for (a, b) in before {
+      for (c, d) in before {
+        if b == c { closure.add((a, d)) }
+      }
+    }
+
+    if closure.size == before.size { return closure }
+  }
+}
+
+fn expect_exact_closure(pairs: [(Node, Node)]) {
+  relation = SetMultimap.of_pairs(copy pairs)
+  closure = transitive_closure(relation)
+  expect closure == SetMultimap.of_pairs(plain_closure(pairs).keys())
+  expect closure.keys() == relation.keys()
+  expect transitive_closure(closure) == closure
+}
+
+test "the closure matches a plain one, and is already closed" (pairs: List<(Node, Node)>) {
+  expect_exact_closure(pairs)
+}
+
+test "so does the closure of every relation on three values" {
+  for bits in 0..1 << 9 {
+    var pairs = List<(Node, Node)>()
+    for at in 0..9 {
+      if (bits >> at) & 1 == 1 { pairs.push((at / 3, at % 3)) }
+    }
+
+    expect_exact_closure(pairs)
+  }
+}
+
+test "a search matches the plain closure" (pairs: List<(Node, Node)>, starts: List<Node>) {
+  ends = plain_closure(pairs).filter(pair => starts.has(pair.0)).map(pair => pair.1)
+  expect reachable(SetMultimap.of_pairs(copy pairs), starts) == Set.of(ends)
+}
