@@ -1,5 +1,5 @@
 // This file is only here for its proofs, and the package's users can't import it.
-import ./multimap { ListMultimap, SetMultimap, same_pairs_are_equal }
+import ./multimap { ListMultimap, SetMultimap }
 
 // The claims of a function that takes a closure are only proved if something calls it.
 
@@ -32,6 +32,17 @@ pub fn invert_twice(relation: SetMultimap<Int, Text>) -> SetMultimap<Int, Text> 
   claim result == relation
 
   twice = relation.inverted().inverted()
-  proof same_pairs_are_equal(twice, relation)
+  proof multimap.same_pairs_are_equal(twice, relation)
   twice
+}
+
+// Closing a closure changes nothing.
+pub fn close_twice(relation: SetMultimap<Text, Text>) -> Bool {
+  claim result
+
+  once = multimap.transitive_closure(relation)
+  twice = multimap.transitive_closure(once)
+  proof multimap.closure_is_closed(relation, once)
+  proof multimap.same_pairs_are_equal(twice, once)
+  twice == once
 }

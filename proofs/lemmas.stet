@@ -153,3 +153,87 @@ proof fn only_keys_reach<T: Key + Copy + Owned>(relation: SetMultimap<T, T>) {
     }
   }
 }
+
+proof fn reaching_is_transitive<T: Key + Copy + Owned>(
+  relation: SetMultimap<T, T>,
+  start: T,
+  middle: T,
+) {
+  require reaches(relation, start, middle)
+  claim every end: T {
+    if reaches(relation, middle, end) { reaches(relation, start, end) }
+  }
+
+  prove every route: Route {
+    every end: T {
+      if reaches_in(relation, middle, end, route.steps) { reaches(relation, start, end) }
+    }
+  } by {
+    routes_join(relation, start, middle, route.steps)
+  }
+}
+
+proof fn routes_join<T: Key + Copy + Owned>(
+  relation: SetMultimap<T, T>,
+  start: T,
+  middle: T,
+  steps: Int,
+) {
+  require reaches(relation, start, middle)
+  claim every end: T {
+    if reaches_in(relation, middle, end, steps) { reaches(relation, start, end) }
+  }
+
+  decreases steps
+
+  if steps > 1 { routes_join(relation, start, middle, steps - 1) }
+  prove every last: T {
+    every end: T {
+      if reaches(relation, start, last) and relation.has(last, end) {
+        reaches(relation, start, end)
+      }
+    }
+  } by {
+    one_more_step(relation, start, last, end)
+  }
+}
+
+// Whatever a relation's closure reaches, it already has as a pair.
+pub proof fn closure_is_closed<T: Key + Copy + Owned>(
+  relation: SetMultimap<T, T>,
+  closure: SetMultimap<T, T>,
+) {
+  require every start: T {
+    every end: T { closure.has(start, end) == reaches(relation, start, end) }
+  }
+
+  claim every start: T {
+    every end: T { reaches(closure, start, end) == closure.has(start, end) }
+  }
+
+  prove every start: T {
+    every end: T {
+      if closure.has(start, end) { reaches(closure, start, end) }
+    }
+  } by {
+    one_step_reaches(closure, start, end)
+  }
+
+  prove every start: T {
+    every middle: T {
+      if closure.has(start, middle) { is_followed(closure, middle, closure.get(start)) }
+    }
+  } by {
+    reaching_is_transitive(relation, start, middle)
+  }
+
+  prove every start: T {
+    every route: Route {
+      every end: T {
+        if reaches_in(closure, start, end, route.steps) { closure.has(start, end) }
+      }
+    }
+  } by {
+    routes_stay_inside(closure, start, closure.get(start), route.steps)
+  }
+}
