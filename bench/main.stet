@@ -1,0 +1,63 @@
+// Times the package on large inputs of several shapes, and checks the size of each result.
+import multimap { ListMultimap, SetMultimap, reachable, transitive_closure }
+
+const pair_count = 2_000_000
+const node_count = 2_000
+
+// Runs one job, which returns the size of what it made.
+fn time(name: Str, expected_size: Int, job: fn() -> Int) {
+  start = Clock.monotonic()
+  size = job()
+  if size != expected_size { panic("{name} made {size} pairs, and not {expected_size}") }
+  Console.print("{name.pad_end(44)}{(Clock.monotonic() - start).ms()} ms")
+}
+
+fn time_closure(name: Str, relation: SetMultimap<Int, Int>, expected_size: Int) {
+  time("close {name}", expected_size, () => transitive_closure(relation).size)
+}
+
+fn chain_of(links: Size) -> SetMultimap<Int, Int> {
+  SetMultimap.of_pairs(List.filled_by(links, n => (n, n + 1)))
+}
+
+fn time_closures() {
+  chain = chain_of(node_count)
+  closed_chain = transitive_closure(chain)
+  triangle = node_count * (node_count + 1) / 2
+  time_closure("a chain", chain, triangle)
+  time_closure("a closed chain", closed_chain, triangle)
+  time_closure("a closed chain, inverted", closed_chain.inverted(), triangle)
+
+  var ring = chain_of(node_count - 1)
+  ring.add(node_count - 1, 0)
+  time_closure("a ring", ring, node_count * node_count)
+  time_closure("a closed ring", transitive_closure(ring), node_count * node_count)
+
+  separate = SetMultimap.of_pairs(List.filled_by(pair_count, n => (n, -1 - n)))
+  time_closure("pairs that don't meet", separate, pair_count)
+}
+
+fn main() {
+  numbers = List.filled_by(pair_count, n => n)
+  lists = ListMultimap.group_by(numbers, n => n % 1000)
+  sets = SetMultimap.group_by(numbers, n => n % 1000)
+  chain = chain_of(pair_count)
+  time("group into lists", pair_count, () => ListMultimap.group_by(numbers, n => n % 1000).size)
+  time("group into sets", pair_count, () => SetMultimap.group_by(numbers, n => n % 1000).size)
+  time("invert lists", pair_count, () => lists.inverted().size)
+  time("invert sets", pair_count, () => sets.inverted().size)
+  time(
+    "compose lists",
+    pair_count,
+    () => lists.inverted().compose(ListMultimap.of_pairs(List.filled_by(1000, n => (n, n)))).size,
+  )
+  time("compose sets", pair_count, () => sets.compose(chain).size)
+  time("search a chain", pair_count, () => reachable(chain, [0]).size)
+  time("remove every pair from sets", 0, () => {
+    var rest = copy chain
+    for n in numbers { rest.remove(n, n + 1) }
+    rest.size
+  })
+
+  time_closures()
+}
