@@ -2,60 +2,114 @@
 
 part of multimap
 
+import graph { Graph }
+
 // Returns all that the starts reach in one or more steps, so a start is only included if one of
 // them leads to it. It only looks at the pairs on the way, and is far cheaper than the closure.
 pub fn reachable<T: Key + Copy + Owned>(relation: SetMultimap<T, T>, starts: [T]) -> Set<T> {
   claim every end: T { result.has(end) == any_reaches(relation, starts, end) }
+  claim terminates
 
-  var reached = Set<T>(), pending = Set.of(starts).into_list()
-  while pending.pop() is some(key) {
-    invariant every x in reached { any_reaches(relation, starts, x) }
-    invariant every x in pending { starts.has(x) or reached.has(x) }
-    invariant every x: T {
-      if starts.has(x) or reached.has(x) { pending.has(x) or is_followed(relation, x, reached) }
-    }
-
-    proof search_stays_in_reach(relation, starts, key)
-    values = relation.get(key)
-    for value in values {
-      invariant every x in reached { any_reaches(relation, starts, x) }
-      invariant every x in pending { starts.has(x) or reached.has(x) }
-      invariant every x: T {
-        if x != key and (starts.has(x) or reached.has(x)) {
-          pending.has(x) or is_followed(relation, x, reached)
-        }
-      }
-
-      invariant every x in values { reached.has(x) or _rest.has(x) }
-
-      if reached.add(value) { pending.push(value) }
-    }
-  }
-
-  proof search_is_complete(relation, starts, reached)
-  reached
+  search(relation, starts, Map())
 }
 
 // Pairs each key with all that it reaches in one or more steps, so a key is paired with itself only
-// if it's on a cycle. With n keys, the result can have about n * n pairs.
+// if it's on a cycle. The keys keep their order. With n of them, there can be about n * n pairs.
 pub fn transitive_closure<T: Key + Copy + Owned>(relation: SetMultimap<T, T>) -> SetMultimap<T, T> {
   claim every start: T {
     every end: T { result.has(start, end) == reaches(relation, start, end) }
   }
 
+  claim terminates
+
+  // Any order gives the right answer. In this one, a search can usually reuse earlier ones.
+  var known = Map<T, Set<T>>()
+  order = keys_in_postorder(relation)
+  for at, key in order {
+    invariant are_exact(relation, known)
+    invariant every x in order[..at] { known.has(x) }
+
+    known[key] = search(relation, [key], known)
+  }
+
   proof only_keys_reach(relation)
   var closure = SetMultimap<T, T>.new()
   for key, _ in relation.groups {
+    invariant are_exact(relation, known)
     invariant every start: T {
       every end: T {
         closure.has(start, end) == (not _rest.has(start) and reaches(relation, start, end))
       }
     }
 
-    closure.add_all(key, reachable(relation, [key]))
+    invariant every x: T {
+      if _rest.has(x) { known.has(x) }
+    }
+
+    // So the panic below can't happen.
+    prove known.has(key)
+    closure.add_all(key, known.swap_remove(key) else panic("the postorder has every key"))
   }
 
   closure
+}
+
+// Returns the keys, each after those that it leads to, as far as cycles allow.
+fn keys_in_postorder<T: Key + Copy + Owned>(relation: SetMultimap<T, T>) -> List<T> {
+  claim every key, _ in relation.groups { result.has(key) }
+
+  keys = relation.keys()
+  links = Graph.of(keys, (edit links, key) => {
+    for value in relation.get(key) {
+      if relation.groups.position(value) is some(target) { links.add(target) }
+    }
+  })
+
+  links.postorder(List.filled_by(keys.size, at => at)).map(at => keys[at])
+}
+
+// Returns all that the starts reach. `known` has the answer for some keys, and the search takes
+// that in place of going on from them.
+fn search<T: Key + Copy + Owned>(
+  relation: SetMultimap<T, T>,
+  starts: [T],
+  known: Map<T, Set<T>>,
+) -> Set<T> {
+  proved require are_exact(relation, known)
+  claim every end: T { result.has(end) == any_reaches(relation, starts, end) }
+
+  var reached = Set<T>(), pending = List<T>()
+  for at, start in starts {
+    invariant every x in pending { any_reaches(relation, starts, x) }
+    invariant every x in starts[..at] { is_covered(relation, x, reached, pending) }
+
+    proof search_stays_in_reach(relation, starts, start)
+    pending.append(relation.get(start).keys())
+  }
+
+  // The largest known answers are taken first, since they often cover the other pending values.
+  pending.sort_by_int(value => known.get(value)?.size else 0)
+  while pending.pop() is some(key) {
+    // A pass either reaches something new, which can only happen so often, or shortens the list.
+    decreases (Int.max_value() - reached.size, pending.size)
+    invariant every x in reached { any_reaches(relation, starts, x) }
+    invariant every x in pending { any_reaches(relation, starts, x) }
+    invariant every x: T {
+      if starts.has(x) or reached.has(x) { is_covered(relation, x, reached, pending) }
+    }
+
+    proof search_stays_in_reach(relation, starts, key)
+    if not reached.add(key) { continue }
+    if known.get(key) is some(ends) {
+      proof known_answer_fits(relation, starts, key, ends)
+      reached.add_all(ends)
+    } else {
+      pending.append(relation.get(key).keys())
+    }
+  }
+
+  proof search_is_complete(relation, starts, reached)
+  reached
 }
 
 // The claims above are written in terms of these definitions.
@@ -91,4 +145,14 @@ pub spec fn any_reaches<T: Key + Copy + Owned>(
   end: T,
 ) -> Bool {
   any start in starts { reaches(relation, start, end) }
+}
+
+// Whether each key that has an answer has exactly what it reaches.
+spec fn are_exact<T: Key + Copy + Owned>(
+  relation: SetMultimap<T, T>,
+  answers: Map<T, Set<T>>,
+) -> Bool {
+  every key, ends in answers {
+    every end: T { ends.has(end) == reaches(relation, key, end) }
+  }
 }

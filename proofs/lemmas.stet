@@ -237,3 +237,52 @@ pub proof fn closure_is_closed<T: Key + Copy + Owned>(
     routes_stay_inside(closure, start, closure.get(start), route.steps)
   }
 }
+
+// Whether a search has reached each of the key's values, or is going to.
+spec fn is_covered<T: Key + Copy + Owned>(
+  relation: SetMultimap<T, T>,
+  key: T,
+  reached: Set<T>,
+  pending: [T],
+) -> Bool {
+  every value: T {
+    if relation.has(key, value) { reached.has(value) or pending.has(value) }
+  }
+}
+
+// A key's whole answer adds nothing that's out of reach, and leaves nothing to follow.
+proof fn known_answer_fits<T: Key + Copy + Owned>(
+  relation: SetMultimap<T, T>,
+  starts: [T],
+  key: T,
+  ends: Set<T>,
+) {
+  require any_reaches(relation, starts, key)
+  require every end: T { ends.has(end) == reaches(relation, key, end) }
+  claim every end in ends { any_reaches(relation, starts, end) }
+  claim every x: T {
+    if x == key or ends.has(x) { is_followed(relation, x, ends) }
+  }
+
+  prove every start in starts {
+    if reaches(relation, start, key) {
+      every end in ends { reaches(relation, start, end) }
+    }
+  } by {
+    reaching_is_transitive(relation, start, key)
+  }
+
+  prove every value: T {
+    if relation.has(key, value) { ends.has(value) }
+  } by {
+    one_step_reaches(relation, key, value)
+  }
+
+  prove every x: T {
+    every value: T {
+      if ends.has(x) and relation.has(x, value) { ends.has(value) }
+    }
+  } by {
+    one_more_step(relation, key, x, value)
+  }
+}
