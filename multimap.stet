@@ -2,4 +2,4 @@
 
 pub module
 
-part list_multimap, set_multimap, conversions, relations, closure, proofs/lemmas
+part list_multimap, set_multimap, conversions, sorting, relations, closure, proofs/lemmas
