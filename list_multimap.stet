@@ -78,12 +78,20 @@ pub fn ListMultimap.has_key(self, key: K) -> Bool {
 // Searches the key's values from the first.
 pub fn ListMultimap.has<K, V: Equal>(self, key: K, value: V) -> Bool { @get(key).has(value) }
 
-pub fn ListMultimap.is_empty(self) -> Bool { @groups.is_empty() }
+pub fn ListMultimap.is_empty(self) -> Bool {
+  claim result == (@size == 0)
+
+  @groups.is_empty()
+}
 
 pub fn ListMultimap.key_count(self) -> Size { @groups.size }
 
 // Returns each key once.
-pub fn ListMultimap.keys(self) -> List<K> { @groups.keys() }
+pub fn ListMultimap.keys(self) -> List<K> {
+  claim every key: K { result.count_of(key) == Int(@get(key).size > 0) }
+
+  @groups.keys()
+}
 
 // Returns a copy of every pair, key by key.
 pub fn ListMultimap.pairs<K, V: Copy>(self) -> List<(K, V)> {

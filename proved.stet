@@ -27,13 +27,23 @@ pub fn filter_longer_in_set(words: SetMultimap<Int, Text>) -> SetMultimap<Int, T
   words.filter((size, word) => word.size > size)
 }
 
+// These have no claims of their own, but have to keep their types': no key is left without values.
+
+pub fn count_words(text: Str) -> Size {
+  ListMultimap.group_iterator_by(text.words(), word => word.size).size
+}
+
+pub fn count_distinct_words(text: Str) -> Size {
+  SetMultimap.group_iterator_by(text.words(), word => word.size).size
+}
+
 // Inverting a set multimap twice gives back the original.
-pub fn invert_twice(relation: SetMultimap<Int, Text>) -> SetMultimap<Int, Text> {
-  claim result == relation
+pub fn invert_twice(relation: SetMultimap<Int, Text>) -> Bool {
+  claim result
 
   twice = relation.inverted().inverted()
   proof multimap.same_pairs_are_equal(twice, relation)
-  twice
+  twice == relation
 }
 
 // Closing a closure changes nothing.

@@ -79,12 +79,20 @@ pub fn SetMultimap.has(self, key: K, value: V) -> Bool {
   @groups.get(key) is some(values) and values.has(value)
 }
 
-pub fn SetMultimap.is_empty(self) -> Bool { @groups.is_empty() }
+pub fn SetMultimap.is_empty(self) -> Bool {
+  claim result == (@size == 0)
+
+  @groups.is_empty()
+}
 
 pub fn SetMultimap.key_count(self) -> Size { @groups.size }
 
 // Returns each key once.
-pub fn SetMultimap.keys(self) -> List<K> { @groups.keys() }
+pub fn SetMultimap.keys(self) -> List<K> {
+  claim every key: K { result.count_of(key) == Int(@get(key).size > 0) }
+
+  @groups.keys()
+}
 
 // Returns a copy of every pair, key by key.
 pub fn SetMultimap.pairs(self) -> List<(K, V)> {
