@@ -42,16 +42,22 @@ fn main() {
   lists = ListMultimap.group_by(numbers, n => n % 1000)
   sets = SetMultimap.group_by(numbers, n => n % 1000)
   chain = chain_of(pair_count)
+  list_chain = chain.to_list_multimap()
   time("group into lists", pair_count, () => ListMultimap.group_by(numbers, n => n % 1000).size)
   time("group into sets", pair_count, () => SetMultimap.group_by(numbers, n => n % 1000).size)
   time("invert lists", pair_count, () => lists.inverted().size)
   time("invert sets", pair_count, () => sets.inverted().size)
-  time(
-    "compose lists",
-    pair_count,
-    () => lists.inverted().compose(ListMultimap.of_pairs(List.filled_by(1000, n => (n, n)))).size,
-  )
+  time("compose lists", pair_count, () => lists.compose(list_chain).size)
   time("compose sets", pair_count, () => sets.compose(chain).size)
+  time("convert and convert back", pair_count, () => sets.to_list_multimap().to_set_multimap().size)
+  time("filter lists", pair_count / 2, () => lists.filter((_, n) => n % 2 == 0).size)
+  time("sort keys and values", pair_count, () => {
+    var inverse = sets.inverted()
+    inverse.sort_keys()
+    inverse.sort_values()
+    inverse.size
+  })
+
   time("search a chain", pair_count, () => reachable(chain, [0]).size)
   time("remove every pair from sets", 0, () => {
     var rest = copy chain

@@ -1,0 +1,49 @@
+// A program that uses the package, as a web server and a build tool would.
+import multimap { ListMultimap, SetMultimap }
+
+fn show_headers() {
+  var headers = ListMultimap<Text, Text>.new()
+  headers.add("set-cookie", "theme=dark")
+  headers.add("x-debug", "on")
+  headers.add("vary", "accept")
+  headers.add("set-cookie", "lang=en")
+  headers.retain((name, _) => not name.starts_with("x-"))
+  for name, values in headers.groups {
+    for value in values { Console.print("{name}: {value}") }
+  }
+}
+
+fn show_build() {
+  // app.h and net.h include each other.
+  includes = SetMultimap<Text, Text>.of_pairs([
+    ("main.c", "app.h"),
+    ("app.h", "net.h"),
+    ("net.h", "app.h"),
+    ("net.c", "net.h"),
+    ("log.c", "log.h"),
+  ])
+
+  included_by = includes.inverted()
+  affected = multimap.reachable(included_by, ["net.h"])
+  Console.print("A change to net.h affects {affected.keys().sorted().join(", ")}")
+
+  // The closure answers that for every file at once, and composing goes on to the programs.
+  linked_into = SetMultimap<Text, Text>.of_pairs([
+    ("main.c", "server"),
+    ("net.c", "server"),
+    ("log.c", "server"),
+    ("log.c", "viewer"),
+  ])
+
+  var rebuilds = multimap.transitive_closure(included_by).compose(linked_into)
+  rebuilds.sort_keys()
+  rebuilds.sort_values()
+  for file, programs in rebuilds.groups {
+    Console.print("{file} rebuilds {programs.keys().join(" and ")}")
+  }
+}
+
+fn main() {
+  show_headers()
+  show_build()
+}
