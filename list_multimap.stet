@@ -24,13 +24,7 @@ pub fn ListMultimap.of_pairs(take pairs: List<(K, V)>) -> ListMultimap<K, V> {
   claim every key: K { identical(result.get(key), values_under(old pairs, key)) }
 
   var multimap = ListMultimap<K, V>.new()
-  for at, (key, value) in take pairs {
-    invariant every other: K {
-      identical(multimap.get(other), values_under((old pairs)[..at], other))
-    }
-
-    multimap.add(key, value)
-  }
+  for (key, value) in take pairs { multimap.add(key, value) }
 
   multimap
 }

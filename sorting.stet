@@ -8,9 +8,8 @@ pub fn ListMultimap.sort_keys<K: Ordered, V>(edit self) {
 
   var sorted = ListMultimap<K, V>.new()
   keys = @keys().sorted()
-  for at, key in keys {
+  for key in keys {
     invariant every k: K { identical(sorted.get(k) + @get(k), (old self).get(k)) }
-    invariant every k: K { @get(k).size == 0 or keys[at..].has(k) }
 
     sorted.add_all(key, @remove_key(key))
   }
