@@ -110,3 +110,23 @@ fn expect_same(colors: ListMultimap<Name, Color>, model: [(Name, Color)]) {
     for color in Color.all { expect colors.has(name, color) == model.has((name, color)) }
   }
 }
+
+unique type Ticket { number: Int }
+
+test "values needn't be comparable or copyable" {
+  var tickets = ListMultimap<Text, Ticket>.new()
+  for number in 1..=3 { tickets.add("ann", Ticket { number }) }
+  tickets.retain((_, ticket) => ticket.number != 2)
+  expect tickets.remove_key("ann").map(ticket => ticket.number) == [1, 3]
+}
+
+test "retain asks about each pair once, in order" (pairs: List<(Name, Color)>) {
+  var colors = ListMultimap.of_pairs(pairs), asked = List<(Name, Color)>()
+  before = colors.pairs()
+  colors.retain((name, color) => {
+    asked.push((name, color))
+    asked.size <= 2
+  })
+
+  expect asked == before and colors.pairs() == before.first_items(2)
+}

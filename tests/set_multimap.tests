@@ -84,3 +84,14 @@ fn expect_same(colors: SetMultimap<Name, Color>, model: Set<(Name, Color)>) {
     for color in Color.all { expect colors.has(name, color) == model.has((name, color)) }
   }
 }
+
+test "retain asks about each pair once, in order" (pairs: List<(Name, Color)>) {
+  var colors = SetMultimap.of_pairs(pairs), asked = List<(Name, Color)>()
+  before = colors.pairs()
+  colors.retain((name, color) => {
+    asked.push((name, color))
+    asked.size <= 2
+  })
+
+  expect asked == before and colors.pairs() == before.first_items(2)
+}
