@@ -12,3 +12,7 @@
 5. Inverting turns every pair around, so inverting a set multimap twice gives back the original.
 6. Composing pairs a key with exactly what its values lead to in the second multimap.
 7. The closure pairs a key with exactly what it reaches in one or more steps, even through cycles, and closing it again changes nothing.
+
+## Other rules
+- `retain` asks about each pair once, in order, so its test may keep state. That test can't fail, since a failure would leave the job half done. `filter`'s can.
+- The closure orders its work with the `graph` package, so it panics on a relation that's too large for that, which takes over a billion keys or pairs.

@@ -26,7 +26,7 @@ fn main() {
 demo/main.stet is a longer program to start from.
 
 ## Calls
-A key can be of any type that a Map's key can, as long as it holds no borrow, so use Text and not Str. A set's values have to be usable as keys too. A list's can be anything, until you compare, invert or compose them. Only sorting needs `<`.
+A key can be of any type that a Map's key can, as long as it holds no borrow, so use Text and not Str. A set's values have to be usable as keys too. A list's can be anything, though some calls have to copy or compare them, or use them as keys. Only sorting needs `<`.
 
 | Both kinds have | What it does |
 |-|-|
@@ -36,7 +36,7 @@ A key can be of any type that a Map's key can, as long as it holds no borrow, so
 | `has(key, value)`, `has_key(key)`, `is_empty()` | Looks for a pair, a key or anything at all. |
 | `size`, `key_count()` | Counts the pairs or the keys. |
 | `groups`, `keys()`, `pairs()` | `for key, values in m.groups` visits everything in place. The other two make copies. |
-| `add(key, value)`, `add_all(key, values)` | Adds to a key's values. A set's `add` says whether the pair is new. |
+| `add(key, value)`, `add_all(key, values)` | Adds a value, or a List or Set of them. A set's `add` says whether the pair is new. |
 | `remove(key, value)` | Removes a pair, and says whether it was there. A list loses only the first. |
 | `remove_key(key)`, `replace(key, values)` | Takes out a key's values and returns them. `replace` puts others in. |
 | `retain(should_keep)`, `filter(should_keep)` | Keeps the pairs that pass a test, in place or in a copy. |
