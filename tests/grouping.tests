@@ -65,3 +65,79 @@ test "a failure reaches the caller when grouping into sets" {
   expect SetMultimap.group_by(texts, text => number_in(text)) fails BadNumber { text: "x" }
   expect SetMultimap.group_iterator_by(Numbers { texts }, n => n % 2) fails BadNumber { text: "x" }
 }
+
+fn numbers_of(items: [Int]) -> Numbers { Numbers { texts: items.map(n => "{n}") } }
+
+fn expect_same_groups(items: [Int], key_count: Int) {
+  pairs = items.map(n => (n % key_count, n))
+  lists = ListMultimap.of_pairs(pairs).pairs()
+  sets = SetMultimap.of_pairs(pairs).pairs()
+  expect lists.size == items.size and sets.size == Set.of(items).size
+  expect ListMultimap.group_by(items, n => n % key_count).pairs() == lists
+  expect SetMultimap.group_by(items, n => n % key_count).pairs() == sets
+  expect ListMultimap.group_iterator_by(numbers_of(items), n => n % key_count).pairs() == lists
+  expect SetMultimap.group_iterator_by(numbers_of(items), n => n % key_count).pairs() == sets
+}
+
+test "a slice and an iterator give the same groups, in the same order" (items: List<Int>) {
+  expect_same_groups(items, 3)
+}
+
+// Generated lists are short.
+test "a long sequence loses nothing, whether it has few keys or many" {
+  expect_same_groups(List.filled_by(5_000, n => n % 4_000), each(1, 7, 5_000))
+}
+
+// Groups the texts in one of four ways, and returns the number of pairs.
+fn group_texts(way: Int, texts: [Text], key_of: fn(Str) -> Int fails BadNumber) -> Int {
+  joined = texts.join(" ")
+  match way {
+    0 => ListMultimap.group_by(texts, text => key_of(text)).size
+    1 => SetMultimap.group_by(texts, text => key_of(text)).size
+    2 => ListMultimap.group_iterator_by(joined.words(), text => key_of(text)).size
+    else => SetMultimap.group_iterator_by(joined.words(), text => key_of(text)).size
+  }
+}
+
+test "the key function is asked about each item in order, until it fails" {
+  texts: List<Text> = ["2", "1", "2", "x", "3", "y"]
+  var asked = List<Text>()
+  expect group_texts(each(0..4), texts, text => {
+    asked.push(text)
+    number_in(text)
+  }) fails BadNumber { text: "x" }
+
+  expect asked == ["2", "1", "2", "x"]
+}
+
+test "an iterator isn't read past the item that has no key" {
+  texts: List<Text> = ["1", "2", "x"]
+  expect ListMultimap.group_iterator_by(Numbers { texts }, n => odd(n)) fails BadNumber {
+    text: "2",
+  }
+
+  expect SetMultimap.group_iterator_by(Numbers { texts }, n => odd(n)) fails BadNumber { text: "2" }
+}
+
+fn odd(n: Int) -> Int fails BadNumber {
+  if n % 2 == 1 { n } else { fail BadNumber { text: "{n}" } }
+}
+
+test "filter asks about each pair in order, until its test fails" {
+  pairs: List<(Char, Int)> = [('a', 1), ('b', 4), ('a', 3), ('a', 2), ('a', 5)]
+  var asked = List<Int>()
+  expect ListMultimap.of_pairs(pairs).filter((_, n) => is_small(edit asked, n)) fails BadNumber {
+    text: "2",
+  }
+
+  expect SetMultimap.of_pairs(pairs).filter((_, n) => is_small(edit asked, n)) fails BadNumber {
+    text: "2",
+  }
+
+  expect asked == [1, 3, 2, 1, 3, 2]
+}
+
+fn is_small(edit asked: List<Int>, n: Int) -> Bool fails BadNumber {
+  asked.push(n)
+  odd(n) < 3
+}
