@@ -24,3 +24,29 @@ test "sorting keys and values sorts the pairs" (pairs: List<(Digit, Digit)>) {
   expect lists.pairs() == pairs.sorted()
   expect sets.pairs() == Set.of(pairs).keys().sorted()
 }
+
+// 0.0 and -0.0 tie, but have different bits, so they show whether a sort is stable.
+fn bits_of(values: [F64]) -> List<u64> { values.map(value => value.bits()) }
+
+test "values that tie stay in their order" {
+  var readings = ListMultimap<Char, F64>.new()
+  readings.add_all('a', [1.0, -0.0, 0.0, -1.0, 0.0])
+  readings.sort_values()
+  expect bits_of(readings.get('a')) == bits_of([-1.0, -0.0, 0.0, 0.0, 1.0])
+}
+
+test "they do in a long list too" (signs: List<Bool>) {
+  zeros = List.filled(50, signs).flat_map(part => part.map(sign => if sign { -0.0 } else { 0.0 }))
+  var readings = ListMultimap<Char, F64>.new()
+  for zero in zeros { readings.add_all('a', [1.0, zero]) }
+  readings.sort_values()
+  expect bits_of(readings.get('a')) == bits_of(zeros + List.filled(zeros.size, 1.0))
+}
+
+test "a NaN is sorted last, and isn't lost" {
+  var readings = ListMultimap<Char, F64>.new()
+  readings.add_all('a', [2.0, 0.0 / 0.0, 1.0])
+  readings.sort_values()
+  expect readings.size == 3 and readings.get('a')[..2] == [1.0, 2.0]
+  expect readings.get('a')[2].is_nan()
+}
