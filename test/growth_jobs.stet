@@ -1,0 +1,69 @@
+// Jobs whose work should be in proportion to n, which growth.sh checks. Each returns whether its
+// result had the right size.
+import multimap { ListMultimap, SetMultimap, reachable, transitive_closure }
+
+// A relation on about the square root of n values, so that its closure has about n pairs.
+fn relation_where(n: Size, is_linked: fn(Int, Int) -> Bool) -> SetMultimap<Int, Int> {
+  var relation = SetMultimap<Int, Int>.new()
+  for a in 0..n.isqrt() {
+    for b in 0..n.isqrt() {
+      if is_linked(a, b) { relation.add(a, b) }
+    }
+  }
+
+  relation
+}
+
+fn is_closed(relation: SetMultimap<Int, Int>) -> Bool {
+  transitive_closure(relation).size == relation.size
+}
+
+// Each key arrives before its values, so a search has nothing to reuse unless the keys are taken in
+// postorder. Its first value reaches the most, so that one has to be taken first too.
+pub fn close_rising_chain(n: Size) -> Bool { is_closed(relation_where(n, (a, b) => a < b)) }
+
+// This is the mirror image, so just reversing the keys or the values won't do.
+pub fn close_falling_chain(n: Size) -> Bool { is_closed(relation_where(n, (a, b) => a > b)) }
+
+pub fn close_complete_relation(n: Size) -> Bool { is_closed(relation_where(n, (_, _) => true)) }
+
+fn separate_pairs(n: Size) -> List<(Int, Int)> { List.filled_by(n, at => (at, -1 - at)) }
+
+pub fn close_separate_pairs(n: Size) -> Bool { is_closed(SetMultimap.of_pairs(separate_pairs(n))) }
+
+pub fn search_from_each_key(n: Size) -> Bool {
+  relation = SetMultimap.of_pairs(separate_pairs(n))
+  relation.keys().all(key => reachable(relation, [key]).size == 1)
+}
+
+pub fn fill_and_empty_one_key(n: Size) -> Bool {
+  var lists = ListMultimap<Int, Int>.new(), sets = SetMultimap<Int, Int>.new()
+  for value in 0..n {
+    lists.add_all(0, [value])
+    lists.add(0, value)
+    sets.add_all(0, Set.of([value]))
+    if sets.add(0, value) or lists.get(0).size != 2 * sets.get(0).size { return false }
+  }
+
+  for value in 0..n {
+    if sets.has(0, value) { sets.remove(0, value) }
+  }
+
+  sets.is_empty() and lists.remove_key(0).size == 2 * n
+}
+
+pub fn remove_each_key(n: Size) -> Bool {
+  pairs = separate_pairs(n)
+  var lists = ListMultimap.of_pairs(pairs), sets = SetMultimap.of_pairs(pairs)
+  for (key, value) in pairs {
+    if key % 2 == 0 {
+      lists.remove(key, value)
+      sets.remove(key, value)
+    } else {
+      lists.remove_key(key)
+      sets.remove_key(key)
+    }
+  }
+
+  lists.is_empty() and sets.is_empty()
+}
