@@ -68,7 +68,7 @@ fn keys_in_postorder<T: Key + Copy + Owned>(relation: SetMultimap<T, T>) -> List
   links.postorder(List.filled_by(keys.size, at => at)).map(at => keys[at])
 }
 
-// Returns all that the starts reach. `known` has the answer for some keys, and the search takes
+// Returns all that the starts reach. `known` has the answer for some keys, and the search may take
 // that in place of going on from them.
 fn search<T: Key + Copy + Owned>(
   relation: SetMultimap<T, T>,
@@ -89,6 +89,9 @@ fn search<T: Key + Copy + Owned>(
 
   // The largest known answers are taken first, since they often cover the other pending values.
   pending.sort_by_int(value => known.get(value)?.size else 0)
+
+  // Known answers can overlap, so adding them up could cost far more than visiting every pair.
+  var allowance = relation.size
   while pending.pop() is some(key) {
     // A pass either reaches something new, which can only happen so often, or shortens the list.
     decreases (Int.max_value() - reached.size, pending.size)
@@ -100,8 +103,9 @@ fn search<T: Key + Copy + Owned>(
 
     proof search_stays_in_reach(relation, starts, key)
     if not reached.add(key) { continue }
-    if known.get(key) is some(ends) {
+    if known.get(key) is some(ends) and ends.size <= allowance {
       proof known_answer_fits(relation, starts, key, ends)
+      allowance -= ends.size
       reached.add_all(ends)
     } else {
       pending.append(relation.get(key).keys())

@@ -27,6 +27,27 @@ pub fn close_falling_chain(n: Size) -> Bool { is_closed(relation_where(n, (a, b)
 
 pub fn close_complete_relation(n: Size) -> Bool { is_closed(relation_where(n, (_, _) => true)) }
 
+// This has few pairs for its values. Each spoke's search goes through the hub, which has no answer
+// yet, to many feeders whose answers are large and all the same.
+pub fn close_hub_with_feeders(n: Size) -> Bool {
+  count = n.isqrt()
+  var relation = SetMultimap<(Char, Int), (Char, Int)>.new()
+  hub = ('h', 0)
+  pool = ('p', 0)
+  for at in 0..count {
+    relation.add(pool, ('l', at))
+    relation.add(('f', at), pool)
+  }
+
+  for at in 0..count {
+    relation.add(hub, ('s', at))
+    relation.add(('s', at), hub)
+  }
+
+  for at in 0..count { relation.add(hub, ('f', at)) }
+  transitive_closure(relation).size == count + count * (count + 1) + (count + 1) * (3 * count + 2)
+}
+
 fn separate_pairs(n: Size) -> List<(Int, Int)> { List.filled_by(n, at => (at, -1 - at)) }
 
 pub fn close_separate_pairs(n: Size) -> Bool { is_closed(SetMultimap.of_pairs(separate_pairs(n))) }
