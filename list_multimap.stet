@@ -104,6 +104,8 @@ pub fn ListMultimap.add(edit self, key: K, take value: V) {
     other == key or identical(@get(other), (old self).get(other))
   }
 
+  claim identical(@keys(), keys_after((old self).keys(), key, @has_key(key)))
+
   @groups.get_or_insert(key, []).push(value)
   @size += 1
 }
@@ -114,6 +116,8 @@ pub fn ListMultimap.add_all(edit self, key: K, take values: List<V>) {
   claim every other: K {
     other == key or identical(@get(other), (old self).get(other))
   }
+
+  claim identical(@keys(), keys_after((old self).keys(), key, @has_key(key)))
 
   if values.is_empty() { return }
   @size += values.size
@@ -134,6 +138,8 @@ pub fn ListMultimap.remove<K, V: Equal>(edit self, key: K, value: V) -> ignorabl
     other == key or identical(@get(other), (old self).get(other))
   }
 
+  claim identical(@keys(), keys_after((old self).keys(), key, @has_key(key)))
+
   edit values = @groups.get(key) else return false
   at = values.find(value) else return false
   _ = values.remove(at)
@@ -150,6 +156,8 @@ pub fn ListMultimap.remove_key(edit self, key: K) -> ignorable List<V> {
     other == key or identical(@get(other), (old self).get(other))
   }
 
+  claim identical(@keys(), keys_after((old self).keys(), key, @has_key(key)))
+
   values = @groups.swap_remove(key) else return []
   @size -= values.size
   values
@@ -162,6 +170,8 @@ pub fn ListMultimap.replace(edit self, key: K, take values: List<V>) -> ignorabl
   claim every other: K {
     other == key or identical(@get(other), (old self).get(other))
   }
+
+  claim identical(@keys(), keys_after((old self).keys(), key, @has_key(key)))
 
   if values.is_empty() { return @remove_key(key) }
   @size += values.size
@@ -176,7 +186,10 @@ pub fn ListMultimap.retain(edit self, should_keep: fn(K, V) -> Bool) {
     identical(@get(key), (old self).get(key).filter(value => should_keep(key, value)))
   }
 
+  claim identical(@keys(), (old self).keys().filter(key => @has_key(key)))
+
   for key, edit values in @groups {
+    invariant identical(@groups.keys(), (old @groups).keys())
     invariant every other: K { @groups.has(other) == (old @groups).has(other) }
     invariant every other, before in old @groups {
       identical(
@@ -192,7 +205,17 @@ pub fn ListMultimap.retain(edit self, should_keep: fn(K, V) -> Bool) {
     @size += values.size
   }
 
+  spec entries = @groups.entry_list()
   @groups.retain((_, values) => not values.is_empty())
+  prove every entry in entries { @has_key(entry.key) == (entry.value.size > 0) }
+  prove identical(@keys(), entries.filter(entry => entry.value.size > 0).map(entry => entry.key))
+  proof filter_before_map(
+    entries,
+    entry => entry.key,
+    entry => entry.value.size > 0,
+    key => @has_key(key),
+  )
+  prove identical((old self).keys(), entries.map(entry => entry.key))
 }
 
 // Returns a copy with only the pairs that pass the test. It stops at the test's first failure.

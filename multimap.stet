@@ -7,4 +7,12 @@
 
 pub module
 
-part list_multimap, set_multimap, conversions, sorting, relations, closure, proofs/lemmas
+part list_multimap
+part set_multimap
+part order
+part conversions
+part sorting
+part relations
+part closure
+part proofs/lemmas
+part proofs/order

@@ -113,6 +113,8 @@ pub fn SetMultimap.add(edit self, key: K, take value: V) -> ignorable Bool {
     }
   }
 
+  claim identical(@keys(), keys_after((old self).keys(), key, @has_key(key)))
+
   is_new = @groups.get_or_insert(key, Set()).put(value)
   if is_new { @size += 1 }
   is_new
@@ -125,6 +127,8 @@ pub fn SetMultimap.add_all(edit self, key: K, take values: Set<V>) {
       @has(k, v) == ((old self).has(k, v) or (k == key and (old values).has(v)))
     }
   }
+
+  claim identical(@keys(), keys_after((old self).keys(), key, @has_key(key)))
 
   if values.is_empty() { return }
   if edit @groups.get(key) is some(present) {
@@ -147,6 +151,8 @@ pub fn SetMultimap.remove(edit self, key: K, value: V) -> ignorable Bool {
     }
   }
 
+  claim identical(@keys(), keys_after((old self).keys(), key, @has_key(key)))
+
   edit values = @groups.get(key) else return false
   if not values.swap_remove(value) { return false }
   if values.is_empty() { _ = @groups.swap_remove(key) }
@@ -161,6 +167,8 @@ pub fn SetMultimap.remove_key(edit self, key: K) -> ignorable Set<V> {
   claim every k: K {
     every v: V { @has(k, v) == ((old self).has(k, v) and k != key) }
   }
+
+  claim identical(@keys(), keys_after((old self).keys(), key, @has_key(key)))
 
   values = @groups.swap_remove(key) else return Set()
   @size -= values.size
@@ -177,6 +185,8 @@ pub fn SetMultimap.replace(edit self, key: K, take values: Set<V>) -> ignorable 
     }
   }
 
+  claim identical(@keys(), keys_after((old self).keys(), key, @has_key(key)))
+
   if values.is_empty() { return @remove_key(key) }
   @size += values.size
   replaced = @groups.put(key, values) else Set()
@@ -192,7 +202,10 @@ pub fn SetMultimap.retain(edit self, should_keep: fn(K, V) -> Bool) {
     }
   }
 
+  claim identical(@keys(), (old self).keys().filter(key => @has_key(key)))
+
   for key, edit values in @groups {
+    invariant identical(@groups.keys(), (old @groups).keys())
     invariant every k: K {
       every v: V {
         (@groups.get(k) is some(kept) and kept.has(v))
@@ -205,7 +218,17 @@ pub fn SetMultimap.retain(edit self, should_keep: fn(K, V) -> Bool) {
     @size += values.size
   }
 
+  spec entries = @groups.entry_list()
   @groups.retain((_, values) => not values.is_empty())
+  prove every entry in entries { @has_key(entry.key) == (entry.value.size > 0) }
+  prove identical(@keys(), entries.filter(entry => entry.value.size > 0).map(entry => entry.key))
+  proof filter_before_map(
+    entries,
+    entry => entry.key,
+    entry => entry.value.size > 0,
+    key => @has_key(key),
+  )
+  prove identical((old self).keys(), entries.map(entry => entry.key))
 }
 
 // Returns a copy with only the pairs that pass the test. It stops at the test's first failure.
