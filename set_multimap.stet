@@ -114,6 +114,10 @@ pub fn SetMultimap.add(edit self, key: K, take value: V) -> ignorable Bool {
   }
 
   claim identical(@keys(), keys_after((old self).keys(), key, @has_key(key)))
+  claim identical(@get(key).keys(), with_arrival((old self).get(key).keys(), old value))
+  claim every other: K {
+    other == key or identical(@get(other), (old self).get(other))
+  }
 
   is_new = @groups.get_or_insert(key, Set()).put(value)
   if is_new { @size += 1 }
@@ -129,6 +133,11 @@ pub fn SetMultimap.add_all(edit self, key: K, take values: Set<V>) {
   }
 
   claim identical(@keys(), keys_after((old self).keys(), key, @has_key(key)))
+  claim (old self).get(key).keys().is_prefix_of(@get(key).keys())
+  claim if not (old self).has_key(key) { identical(@get(key).keys(), (old values).keys()) }
+  claim every other: K {
+    other == key or identical(@get(other), (old self).get(other))
+  }
 
   if values.is_empty() { return }
   if edit @groups.get(key) is some(present) {
@@ -152,6 +161,10 @@ pub fn SetMultimap.remove(edit self, key: K, value: V) -> ignorable Bool {
   }
 
   claim identical(@keys(), keys_after((old self).keys(), key, @has_key(key)))
+  claim identical(@get(key).keys(), with_gap_filled((old self).get(key).keys(), value))
+  claim every other: K {
+    other == key or identical(@get(other), (old self).get(other))
+  }
 
   edit values = @groups.get(key) else return false
   if not values.swap_remove(value) { return false }
@@ -169,6 +182,9 @@ pub fn SetMultimap.remove_key(edit self, key: K) -> ignorable Set<V> {
   }
 
   claim identical(@keys(), keys_after((old self).keys(), key, @has_key(key)))
+  claim every other: K {
+    other == key or identical(@get(other), (old self).get(other))
+  }
 
   values = @groups.swap_remove(key) else return Set()
   @size -= values.size
@@ -186,6 +202,10 @@ pub fn SetMultimap.replace(edit self, key: K, take values: Set<V>) -> ignorable 
   }
 
   claim identical(@keys(), keys_after((old self).keys(), key, @has_key(key)))
+  claim identical(@get(key).keys(), (old values).keys())
+  claim every other: K {
+    other == key or identical(@get(other), (old self).get(other))
+  }
 
   if values.is_empty() { return @remove_key(key) }
   @size += values.size
