@@ -56,3 +56,7 @@ pub fn close_twice(relation: SetMultimap<Text, Text>) -> Bool {
   proof multimap.same_pairs_are_equal(twice, once)
   twice == once
 }
+
+// Equal Ints can't be told apart, so it takes floats to show that the sort is stable: 0.0 and -0.0
+// tie, but aren't identical.
+pub fn sort_floats(edit readings: ListMultimap<Text, F64>) { readings.sort_values() }
