@@ -34,6 +34,7 @@ pub fn ListMultimap.group_by<K, V: Copy, E>(
   items: [V],
   key_of: fn(V) -> K fails E,
 ) -> ListMultimap<K, V> fails E {
+  claim fails == any item in items { key_of(item) fails }
   claim if succeeds {
     every key: K {
       identical(result.get(key), items.filter(item => key_of(item) == key))
@@ -223,15 +224,30 @@ pub fn ListMultimap.filter<K, V: Copy, E>(
   self,
   should_keep: fn(K, V) -> Bool fails E,
 ) -> ListMultimap<K, V> fails E {
+  claim fails == any key, values in @groups {
+    any value in values { should_keep(key, value) fails }
+  }
+
   claim if succeeds {
     every key: K {
-      identical(result.get(key), @get(key).filter(value => should_keep(key, value)))
+      identical(result.get(key), @get(key).filter(value => should_keep(key, value) returns true))
     }
   }
 
   var kept = ListMultimap<K, V>.new()
   for key, values in @groups {
-    kept.add_all(key, values.filter(value => should_keep(key, value)))
+    invariant every k: K {
+      identical(
+        kept.get(k),
+        if _rest.has(k) { [] } else { @get(k).filter(value => should_keep(k, value) returns true) },
+      )
+    }
+
+    passed = values.filter(value => should_keep(key, value))
+    prove every value in values { should_keep(key, value) succeeds }
+    prove identical(passed, values.filter(value => should_keep(key, value) returns true))
+    prove kept.get(key).size == 0
+    kept.add_all(key, passed)
   }
 
   kept

@@ -1,14 +1,11 @@
 // This file is only here for its proofs, and the package's users can't import it.
 import ./multimap { ListMultimap, SetMultimap }
 
-// The claims of a function that takes a closure are only proved if something calls it.
+// The claims of a function that takes a closure are only proved for the closures that it's given.
+// These ones can't fail.
 
 pub fn list_by_size(words: [Text]) -> ListMultimap<Int, Text> {
   ListMultimap.group_by(words, word => word.size)
-}
-
-pub fn retain_longer_in_list(edit words: ListMultimap<Int, Text>) {
-  words.retain((size, word) => word.size > size)
 }
 
 pub fn filter_longer_in_list(words: ListMultimap<Int, Text>) -> ListMultimap<Int, Text> {
@@ -19,12 +16,51 @@ pub fn set_by_size(words: [Text]) -> SetMultimap<Int, Text> {
   SetMultimap.group_by(words, word => word.size)
 }
 
-pub fn retain_longer_in_set(edit words: SetMultimap<Int, Text>) {
-  words.retain((size, word) => word.size > size)
-}
-
 pub fn filter_longer_in_set(words: SetMultimap<Int, Text>) -> SetMultimap<Int, Text> {
   words.filter((size, word) => word.size > size)
+}
+
+// One call only asks its closure about so many things, so a table of answers can stand for any
+// closure that keeps no state. These are proved for every table. A missing answer is a failure.
+
+pub data Missing { word: Text }
+
+pub fn list_by_table(words: [Text], keys: Map<Text, Int>) -> ListMultimap<Int, Text> {
+  claim if fails Missing(missing) {
+    words.first_where(word => not keys.has(word)) == missing.word
+  }
+
+  ListMultimap.group_by(words, word => keys.get(word) else fail Missing { word })
+}
+
+pub fn set_by_table(words: [Text], keys: Map<Text, Int>) -> SetMultimap<Int, Text> {
+  claim if fails Missing(missing) {
+    words.first_where(word => not keys.has(word)) == missing.word
+  }
+
+  SetMultimap.group_by(words, word => keys.get(word) else fail Missing { word })
+}
+
+pub fn filter_list_by_table(
+  words: ListMultimap<Int, Text>,
+  wanted: Map<(Int, Text), Bool>,
+) -> ListMultimap<Int, Text> {
+  words.filter((key, word) => wanted.get((key, word)) else fail Missing { word })
+}
+
+pub fn filter_set_by_table(
+  words: SetMultimap<Int, Text>,
+  wanted: Map<(Int, Text), Bool>,
+) -> SetMultimap<Int, Text> {
+  words.filter((key, word) => wanted.get((key, word)) else fail Missing { word })
+}
+
+pub fn retain_list_by_table(edit words: ListMultimap<Int, Text>, wanted: Set<(Int, Text)>) {
+  words.retain((key, word) => wanted.has((key, word)))
+}
+
+pub fn retain_set_by_table(edit words: SetMultimap<Int, Text>, wanted: Set<(Int, Text)>) {
+  words.retain((key, word) => wanted.has((key, word)))
 }
 
 // These have no claims of their own, but have to keep their types': no key is left without values.

@@ -36,6 +36,7 @@ pub fn SetMultimap.of_pairs(take pairs: List<(K, V)>) -> SetMultimap<K, V> {
 // Puts a copy of each distinct item under its key. It stops at the first failure of key_of.
 pub fn SetMultimap.group_by<K, V, E>(items: [V], key_of: fn(V) -> K fails E) -> SetMultimap<K, V>
     fails E {
+  claim fails == any item in items { key_of(item) fails }
   claim if succeeds {
     every key: K {
       every item: V {
@@ -254,10 +255,14 @@ pub fn SetMultimap.retain(edit self, should_keep: fn(K, V) -> Bool) {
 // Returns a copy with only the pairs that pass the test. It stops at the test's first failure.
 pub fn SetMultimap.filter<K, V, E>(self, should_keep: fn(K, V) -> Bool fails E) -> SetMultimap<K, V>
     fails E {
+  claim fails == any key, values in @groups {
+    any value in values { should_keep(key, value) fails }
+  }
+
   claim if succeeds {
     every key: K {
       every value: V {
-        result.has(key, value) == (@has(key, value) and should_keep(key, value))
+        result.has(key, value) == (@has(key, value) and should_keep(key, value) returns true)
       }
     }
   }
@@ -266,7 +271,7 @@ pub fn SetMultimap.filter<K, V, E>(self, should_keep: fn(K, V) -> Bool fails E) 
   for key, values in @groups {
     invariant every k: K {
       every v: V {
-        kept.has(k, v) == (@has(k, v) and not _rest.has(k) and should_keep(k, v))
+        kept.has(k, v) == (@has(k, v) and not _rest.has(k) and should_keep(k, v) returns true)
       }
     }
 
