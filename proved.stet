@@ -73,6 +73,53 @@ pub fn count_distinct_words(text: Str) -> Size {
   SetMultimap.group_iterator_by(text.words(), word => word.size).size
 }
 
+// This stands for any iterator that stops. It yields some words, and then either ends or fails.
+pub type Feed { words: List<Text>, at: Size, breaks: Bool } where at <= words.size
+
+pub data Broken {}
+
+Feed is Iterator {
+  fn next(edit self) -> Text? fails Broken {
+    if @at == @words.size {
+      if @breaks { fail Broken {} }
+      return none
+    }
+
+    @at += 1
+    @words[@at - 1]
+  }
+}
+
+pub fn list_from_feed(
+  words: [Text],
+  breaks: Bool,
+  keys: Map<Text, Int>,
+) -> ListMultimap<Int, Text> {
+  claim fails == (breaks or words.any(word => not keys.has(word)))
+  claim if succeeds {
+    every key: Int {
+      identical(result.get(key), words.filter(word => keys.get(word) == key))
+    }
+  }
+
+  feed = Feed { words: copy words, at: 0, breaks }
+  ListMultimap.group_iterator_by(feed, word => keys.get(word) else fail Missing { word })
+}
+
+pub fn set_from_feed(words: [Text], breaks: Bool, keys: Map<Text, Int>) -> SetMultimap<Int, Text> {
+  claim fails == (breaks or words.any(word => not keys.has(word)))
+  claim if succeeds {
+    every key: Int {
+      every word: Text {
+        result.has(key, word) == (words.has(word) and keys.get(word) == key)
+      }
+    }
+  }
+
+  feed = Feed { words: copy words, at: 0, breaks }
+  SetMultimap.group_iterator_by(feed, word => keys.get(word) else fail Missing { word })
+}
+
 // Inverting a set multimap twice gives back the original.
 pub fn invert_twice(relation: SetMultimap<Int, Text>) -> Bool {
   claim result
