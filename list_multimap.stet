@@ -71,7 +71,11 @@ pub fn ListMultimap.has_key(self, key: K) -> Bool {
 }
 
 // Searches the key's values from the first.
-pub fn ListMultimap.has<K, V: Equal>(self, key: K, value: V) -> Bool { @get(key).has(value) }
+pub fn ListMultimap.has<K, V: Equal>(self, key: K, value: V) -> Bool {
+  claim result == any held in @get(key) { held == value }
+
+  @get(key).has(value)
+}
 
 pub fn ListMultimap.is_empty(self) -> Bool {
   claim result == (@size == 0)
@@ -79,7 +83,11 @@ pub fn ListMultimap.is_empty(self) -> Bool {
   @groups.is_empty()
 }
 
-pub fn ListMultimap.key_count(self) -> Size { @groups.size }
+pub fn ListMultimap.key_count(self) -> Size {
+  claim result == @keys().size
+
+  @groups.size
+}
 
 // Returns each key once.
 pub fn ListMultimap.keys(self) -> List<K> {
@@ -90,9 +98,25 @@ pub fn ListMultimap.keys(self) -> List<K> {
 
 // Returns a copy of every pair, key by key.
 pub fn ListMultimap.pairs<K, V: Copy>(self) -> List<(K, V)> {
+  claim every key: K { identical(values_under(result, key), @get(key)) }
+
   var pairs = List<(K, V)>()
   for key, values in @groups {
-    for value in values { pairs.push((key, value)) }
+    invariant every k: K {
+      identical(values_under(pairs, k), if _rest.has(k) { [] } else { @get(k) })
+    }
+
+    spec before = pairs
+    for at, value in values {
+      invariant every k: K {
+        identical(
+          values_under(pairs, k),
+          if k == key { values[..at] } else { values_under(before, k) },
+        )
+      }
+
+      pairs.push((key, value))
+    }
   }
 
   pairs

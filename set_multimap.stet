@@ -86,7 +86,11 @@ pub fn SetMultimap.is_empty(self) -> Bool {
   @groups.is_empty()
 }
 
-pub fn SetMultimap.key_count(self) -> Size { @groups.size }
+pub fn SetMultimap.key_count(self) -> Size {
+  claim result == @keys().size
+
+  @groups.size
+}
 
 // Returns each key once.
 pub fn SetMultimap.keys(self) -> List<K> {
@@ -97,9 +101,29 @@ pub fn SetMultimap.keys(self) -> List<K> {
 
 // Returns a copy of every pair, key by key.
 pub fn SetMultimap.pairs(self) -> List<(K, V)> {
+  claim every key: K {
+    every value: V { result.count_of((key, value)) == Int(@has(key, value)) }
+  }
+
   var pairs = List<(K, V)>()
   for key, values in @groups {
-    for value in values { pairs.push((key, value)) }
+    invariant every k: K {
+      every v: V {
+        pairs.count_of((k, v)) == Int(@has(k, v) and not _rest.has(k))
+      }
+    }
+
+    spec before = pairs
+    for value in values {
+      invariant every k: K {
+        every v: V {
+          pairs.count_of((k, v))
+            == before.count_of((k, v)) + Int(k == key and values.has(v) and not _rest.has(v))
+        }
+      }
+
+      pairs.push((key, value))
+    }
   }
 
   pairs
