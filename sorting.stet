@@ -14,7 +14,15 @@ pub fn ListMultimap.sort_keys<K: Ordered, V>(edit self) {
     invariant identical(sorted.keys(), keys[..at])
     invariant every k: K { @has_key(k) == keys[at..].has(k) }
 
+    // Each key comes up once, so it's new to the sorted multimap and leaves the rest to come.
+    proof {
+      prove keys.count_of(key) == 1
+      prove not keys[..at].has(key) and not keys[at + 1..].has(key)
+      prove identical(with_arrival(sorted.keys(), key), keys[..at + 1])
+    }
+
     sorted.add_all(key, @remove_key(key))
+    prove sorted.has_key(key)
   }
 
   self = sorted
@@ -47,9 +55,15 @@ pub fn SetMultimap.sort_keys<K: Ordered, V>(edit self) {
       identical(sorted.get(k).keys() + @get(k).keys(), (old self).get(k).keys())
     }
 
-    prove keys.count_of(key) == 1
-    prove not keys[..at].has(key) and not keys[at + 1..].has(key)
+    // Each key comes up once, so it's new to the sorted multimap and leaves the rest to come.
+    proof {
+      prove keys.count_of(key) == 1
+      prove not keys[..at].has(key) and not keys[at + 1..].has(key)
+      prove identical(with_arrival(sorted.keys(), key), keys[..at + 1])
+    }
+
     sorted.add_all(key, @remove_key(key))
+    prove sorted.has_key(key)
   }
 
   self = sorted
