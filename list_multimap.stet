@@ -60,6 +60,9 @@ pub fn ListMultimap.group_iterator_by<K, V, I: Iterator of V, E>(
 pub fn ListMultimap.get(self, key: K) -> [V] {
   from self
 
+  // The other claims are in terms of this call, so this ties them to what `groups` shows.
+  claim if @groups.has(key) { identical(result, @groups[key]) } else { result.size == 0 }
+
   values = @groups.get(key) else return []
   values
 }

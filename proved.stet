@@ -26,6 +26,7 @@ pub fn filter_longer_in_set(words: SetMultimap<Int, Text>) -> SetMultimap<Int, T
 pub data Missing { word: Text }
 
 pub fn list_by_table(words: [Text], keys: Map<Text, Int>) -> ListMultimap<Int, Text> {
+  claim fails == words.any(word => not keys.has(word))
   claim if fails Missing(missing) {
     words.first_where(word => not keys.has(word)) == missing.word
   }
@@ -34,6 +35,7 @@ pub fn list_by_table(words: [Text], keys: Map<Text, Int>) -> ListMultimap<Int, T
 }
 
 pub fn set_by_table(words: [Text], keys: Map<Text, Int>) -> SetMultimap<Int, Text> {
+  claim fails == words.any(word => not keys.has(word))
   claim if fails Missing(missing) {
     words.first_where(word => not keys.has(word)) == missing.word
   }

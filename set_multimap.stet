@@ -64,6 +64,9 @@ pub fn SetMultimap.group_iterator_by<K, V, I: Iterator of V, E>(
 pub fn SetMultimap.get(self, key: K) -> read Set<V> {
   from self
 
+  // The other claims are in terms of this call, so this ties them to what `groups` shows.
+  claim if @groups.has(key) { identical(result, @groups[key]) } else { result.size == 0 }
+
   values = @groups.get(key) else return @no_values
   values
 }
@@ -279,8 +282,8 @@ pub fn SetMultimap.retain(edit self, should_keep: fn(K, V) -> Bool) {
 // Returns a copy with only the pairs that pass the test. It stops at the test's first failure.
 pub fn SetMultimap.filter<K, V, E>(self, should_keep: fn(K, V) -> Bool fails E) -> SetMultimap<K, V>
     fails E {
-  claim fails == any key, values in @groups {
-    any value in values { should_keep(key, value) fails }
+  claim fails == any key: K {
+    any value: V { @has(key, value) and should_keep(key, value) fails }
   }
 
   claim if succeeds {
@@ -299,7 +302,23 @@ pub fn SetMultimap.filter<K, V, E>(self, should_keep: fn(K, V) -> Bool fails E) 
       }
     }
 
-    kept.add_all(key, values.filter(value => should_keep(key, value)))
+    invariant every k: K {
+      every v: V {
+        if @has(k, v) and not _rest.has(k) { should_keep(k, v) succeeds }
+      }
+    }
+
+    prove every value: V { values.has(value) == @has(key, value) }
+    passed = values.filter(value => should_keep(key, value))
+    prove every value: V {
+      if values.has(value) { should_keep(key, value) succeeds }
+    }
+
+    prove every value: V {
+      passed.has(value) == (values.has(value) and should_keep(key, value) returns true)
+    }
+
+    kept.add_all(key, passed)
   }
 
   kept

@@ -108,6 +108,14 @@ pub fn SetMultimap.sort_values<K, V: Ordered>(edit self) {
       )
     }
 
+    // Each key comes up once, so its values are still as they were.
+    proof {
+      prove keys.count_of(key) == 1
+      prove not keys[..at].has(key)
+      prove identical(@get(key).keys(), (old self).get(key).keys())
+      prove every k: K { keys[..at + 1].has(k) == (keys[..at].has(k) or k == key) }
+    }
+
     @replace(key, sorted_set(@get(key)))
   }
 }
