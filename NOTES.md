@@ -14,5 +14,8 @@
 7. The closure pairs a key with exactly what it reaches in one or more steps, even through cycles, and closing it again changes nothing.
 
 ## Other rules
+- Grouping and `filter` ask about each item once, in order, and stop at the first failure. An iterator isn't read any further.
+- A list's `sort_values` is stable, and puts a NaN last.
+- The closure's keys are in the relation's order.
 - `retain` asks about each pair once, in order, so its test may keep state. That test can't fail, since a failure would leave the job half done. `filter`'s can.
 - The closure orders its work with the `graph` package, so it panics on a relation that's too large for that, which takes over a billion keys or pairs.

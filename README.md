@@ -54,6 +54,7 @@ A key can be of any type that a Map's key can, as long as it holds no borrow, so
 - Keys, and a set's values, are in the order they arrived. Removing one moves the last into its place, as in a Map. `retain` and `filter` keep the order.
 - An inverted list has a value's keys in the order of the original's keys, once for each repeat.
 - A composed list has each value replaced, where it stands, by all that the second multimap has for it.
+- Inverting and composing go through the pairs as `pairs()` lists them, so that's how the result's keys, and a set's values, arrive.
 - What a key reaches is in no particular order.
 - `==` ignores every order but that of a list's values. So two equal list multimaps can have different inverses, unless you sort their keys first.
 
@@ -62,13 +63,30 @@ Looking up, adding and removing take constant time on average, except that a lis
 
 ## What's proved
 - No call leaves a key without values, and `size` is always the number of pairs.
+- `get`, `has`, `has_key`, `is_empty`, `keys`, `key_count` and `pairs` agree with what `groups` holds.
 - Adding, removing, replacing and filtering change just the pairs that they should, and a list's other values keep their order.
-- `of_pairs` and `group_by` put every item under its key, and nothing else there. A list has them in their order.
-- Converting keeps every distinct pair, and `sort_keys` changes no key's values.
+- When you add, remove or replace, a new key goes last, the last key fills a removed key's place, and no other key moves. `retain` keeps the keys' order.
+- A set's `add` and `remove` order a key's values in that way too, `replace` keeps the order that it's given, and `add_all` moves no value that was there. None of them reorders another key's values.
+- `of_pairs`, `group_by` and `group_iterator_by` put every item under its key, and nothing else there. A list has them in their order.
+- Grouping and `filter` fail exactly when your function or iterator does. `group_by` gives the first item's failure, if several would fail.
+- `sort_keys` sorts the keys and changes no key's values. `sort_values` sorts each key's values and moves no key, and in a list, values that tie stay in their order.
+- Converting keeps every distinct pair, and adds none.
 - Inverting turns every pair around, as many times as a list has it. Inverting a set multimap twice gives one that's `==` to the original.
 - Composing gives each key exactly what its values lead to, and for lists, in the order above.
 - The closure and `reachable` give exactly what's reached in one or more steps, and never loop forever. Closing a closure gives one that's `==` to it.
 
-The proofs are checked for sample types (Int, and for some calls Text) and sample closures. They cover the calls that return. The arithmetic on `size` is checked at run time.
+### Where the proofs stop
+- They're checked for sample types: Int, for some calls Text, and F64 for ties in a sort. To have one proved for your own types, put a claim on your function that makes the call.
+- A key function or a test is a lookup in a table, and the proofs hold for every table, even one that makes it fail. That stands for any function that keeps no state. In the same way, the iterator yields any list of items, and then ends or fails.
+- They cover the calls that return or fail, and don't rule out a panic. The arithmetic on `size` is checked at run time.
+- They assume the claims of std and of the `graph` package.
 
-These are only tested: the order of keys, of a set's values and of an inverted list; what `group_iterator_by`, `pairs`, `key_count`, a list's `has` and `sort_values` give; and that a failure in your key function or iterator reaches you. The tests also compare both kinds, and the closure, with plain lists and sets of pairs.
+### What's only tested
+- The order of keys in a multimap that a call builds, such as by grouping, `filter`, converting, inverting, composing or closing, and the order of keys in `pairs`.
+- The order of an inverted list, and of a set's values wherever it isn't listed above.
+- Functions that keep state, and that yours is asked about each item once, in order, until it fails.
+- Which failure you get from `filter` or `group_iterator_by`.
+- That `==` ignores the order of a list multimap's keys, but not of its values.
+- The costs. test/growth.sh counts the work of editing, searching and closing at two sizes, and fails if it grows too fast.
+
+The tests also run both kinds, and the closure, against plain models, one of which has every order.
