@@ -68,7 +68,7 @@ Looking up, adding and removing take constant time on average, except that a lis
 - When you add, remove or replace, a new key goes last, the last key fills a removed key's place, and no other key moves. `retain` keeps the keys' order.
 - A set's `add` and `remove` order a key's values in that way too, `replace` keeps the order that it's given, and `add_all` moves no value that was there. None of them reorders another key's values.
 - `of_pairs`, `group_by` and `group_iterator_by` put every item under its key, and nothing else there. A list has them in their order.
-- Grouping and `filter` fail exactly when your function or iterator does. `group_by` gives the first item's failure, if several would fail.
+- Grouping and `filter` fail exactly when your function or iterator does. If several items would fail, `group_by` gives the earliest one's failure.
 - `sort_keys` sorts the keys and changes no key's values. `sort_values` sorts each key's values and moves no key, and in a list, values that tie stay in their order.
 - Converting keeps every distinct pair, and adds none.
 - Inverting turns every pair around, as many times as a list has it. Inverting a set multimap twice gives one that's `==` to the original.
