@@ -57,6 +57,13 @@ pub fn search_from_each_key(n: Size) -> Bool {
   relation.keys().all(key => reachable(relation, [key]).size == 1)
 }
 
+// A log of changes names one header again and again, and many files include it.
+pub fn search_from_repeated_start(n: Size) -> Bool {
+  count = n.isqrt()
+  relation = SetMultimap.of_pairs(List.filled_by(count, at => (-1, at)))
+  reachable(relation, List.filled(n, -1)).size == count
+}
+
 pub fn fill_and_empty_one_key(n: Size) -> Bool {
   var lists = ListMultimap<Int, Int>.new(), sets = SetMultimap<Int, Int>.new()
   for value in 0..n {
