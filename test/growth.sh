@@ -5,20 +5,33 @@
 set -eu
 
 jobs=test/growth_jobs.stet
-names=$(grep -o '^pub fn [a-z_]*' $jobs)
+sizes='each(2_500, 40_000)'
 status=0
-for job in $(echo "$names" | cut -d' ' -f3); do
-  report=$(stet eval $jobs --cost --json "$job(each(2_500, 40_000))" || true)
+
+# Runs the call $2 at both sizes, and reports on it under the name $1.
+check() {
+  name=$1
+  report=$(stet eval $jobs --cost --json "$2" || true)
   right=$(echo "$report" | grep -o '"results":\["true"\]' | wc -l)
   set -- $(echo "$report" | grep -o '"work":[0-9]*' | cut -d: -f2)
   if [ "$right" -ne 2 ] || [ $# -ne 2 ]; then
-    echo "$job failed: $report"
+    echo "$name failed: $report"
     status=1
   elif [ "$2" -gt $((24 * $1)) ]; then
-    echo "$job failed: its work grew $(($2 / $1)) times, from $1 to $2"
+    echo "$name failed: its work grew $(($2 / $1)) times, from $1 to $2"
     status=1
   else
-    echo "$job: its work grew $(($2 / $1)) times"
+    echo "$name: its work grew $(($2 / $1)) times"
   fi
+}
+
+plain=$(grep -o '^pub fn [a-z_]*(n: Size)' $jobs)
+for job in $(echo "$plain" | cut -d' ' -f3 | cut -d'(' -f1); do
+  check "$job" "$job($sizes)"
+done
+
+drawn=$(grep -o '^pub fn [a-z_]*(n: Size, seed: Int)' $jobs)
+for job in $(echo "$drawn" | cut -d' ' -f3 | cut -d'(' -f1); do
+  for seed in $(seq 24); do check "$job with seed $seed" "$job($sizes, $seed)"; done
 done
 exit $status

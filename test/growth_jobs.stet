@@ -1,6 +1,7 @@
 // Jobs whose work should be in proportion to n, which growth.sh checks. Each returns whether its
-// result had the right size.
+// result had the right size. One that takes a seed draws its shape from that, and is run with many.
 import multimap { ListMultimap, SetMultimap, reachable, transitive_closure }
+import random
 
 // A relation on about the square root of n values, so that its closure has about n pairs.
 fn relation_where(n: Size, is_linked: fn(Int, Int) -> Bool) -> SetMultimap<Int, Int> {
@@ -94,4 +95,51 @@ pub fn remove_each_key(n: Size) -> Bool {
   }
 
   lists.is_empty() and sets.is_empty()
+}
+
+// How the members of one group lead to those of another, or to each other.
+type Wiring = unlinked | matching | next | from_first | to_first | rising | falling | complete
+
+fn Wiring.links(self, a: Int, b: Int) -> Bool {
+  match self {
+    :unlinked => false
+    :matching => a == b
+    :next => a + 1 == b
+    :from_first => a == 0
+    :to_first => b == 0
+    :rising => a < b
+    :falling => a > b
+    :complete => true
+  }
+}
+
+// Wires up the groups in a drawn way and order. Group g is the `width` numbers from g * width.
+fn drawn_relation(edit rng: random.Rng, width: Size, links: [(Int, Int)]) -> SetMultimap<Int, Int> {
+  var relation = SetMultimap<Int, Int>.new(), shuffled = copy links
+  rng.shuffle(edit shuffled)
+  for (source, target) in shuffled {
+    wiring = Wiring.all[rng.below(Wiring.all.size)]
+    for a in 0..width {
+      for b in 0..width {
+        if wiring.links(a, b) { relation.add(source * width + a, target * width + b) }
+      }
+    }
+  }
+
+  relation
+}
+
+fn links_among(group_count: Size) -> List<(Int, Int)> {
+  List.filled_by(group_count * group_count, at => (at / group_count, at % group_count))
+}
+
+// Whatever the relation is, and whether its starts are all one value, a few or all of them, a
+// search only needs to look at each start and each pair once.
+pub fn search_drawn_relation(n: Size, seed: Int) -> Bool {
+  var rng = random.new(seed)
+  width = n.isqrt()
+  relation = drawn_relation(edit rng, width, links_among(3))
+  variety = [1, 5, width, 3 * width][rng.below(4)]
+  starts = List.filled_by(n, _ => rng.below(variety))
+  reachable(relation, starts).size == reachable(relation, List.filled_by(variety, at => at)).size
 }
