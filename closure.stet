@@ -10,7 +10,8 @@ pub fn reachable<T: Key + Copy + Owned>(relation: SetMultimap<T, T>, starts: [T]
   claim every end: T { result.has(end) == any_reaches(relation, starts, end) }
   claim terminates
 
-  search(relation, starts, Map())
+  // A search copies a start's values each time that the start is listed.
+  search(relation, Set.of(starts).keys(), Map())
 }
 
 // Pairs each key with all that it reaches in one or more steps, so a key is paired with itself only
