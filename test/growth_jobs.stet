@@ -49,6 +49,20 @@ pub fn close_hub_with_feeders(n: Size) -> Bool {
   transitive_closure(relation).size == count + count * (count + 1) + (count + 1) * (3 * count + 2)
 }
 
+// Each of a few teams has every person, and each person leads back, so all reach each other.
+pub fn close_teams_and_people(n: Size) -> Bool {
+  count = n.isqrt()
+  relation = relation_where(n, (a, b) => (a < count / 4) != (b < count / 4))
+  transitive_closure(relation).size == count * count
+}
+
+// Each value is on a cycle with one other, and the even one leads to all the later cycles.
+pub fn close_chain_of_cycles(n: Size) -> Bool {
+  count = n.isqrt()
+  relation = relation_where(4 * count * count, (a, b) => b == a ^ 1 or (a % 2 == 0 and a < b))
+  transitive_closure(relation).size == 2 * count * (count + 1)
+}
+
 fn separate_pairs(n: Size) -> List<(Int, Int)> { List.filled_by(n, at => (at, -1 - at)) }
 
 pub fn close_separate_pairs(n: Size) -> Bool { is_closed(SetMultimap.of_pairs(separate_pairs(n))) }
