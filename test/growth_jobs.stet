@@ -157,3 +157,21 @@ pub fn search_drawn_relation(n: Size, seed: Int) -> Bool {
   starts = List.filled_by(n, _ => rng.below(variety))
   reachable(relation, starts).size == reachable(relation, List.filled_by(variety, at => at)).size
 }
+
+// Values that all reach each other share one answer, so closing them should cost no more than
+// reading the pairs and writing the result, however they're linked and whatever leads to them.
+pub fn close_drawn_cycles(n: Size, seed: Int) -> Bool {
+  var rng = random.new(seed)
+  width = n.isqrt()
+
+  // Each link among the first groups goes both ways, and the last group only leads to those.
+  var relation = SetMultimap<Int, Int>.new()
+  for (a, b) in drawn_relation(edit rng, width, rng.sample(links_among(4), 6)).pairs() {
+    relation.add(a, b)
+    relation.add(b, a)
+  }
+
+  for (a, b) in drawn_relation(edit rng, width, [(4, 0), (4, 1)]).pairs() { relation.add(a, b) }
+  closure = transitive_closure(relation)
+  [0, 1, 2, 3, 4].all(group => closure.get(group * width) == reachable(relation, [group * width]))
+}
