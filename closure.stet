@@ -23,9 +23,9 @@ pub fn transitive_closure<T: Key + Copy + Owned>(relation: SetMultimap<T, T>) ->
 
   claim terminates
 
-  // Any order gives the right answer. In this one, a search can usually reuse earlier ones.
+  // Any order gives the right answer. This one lets each search reuse the earlier ones.
   var known = Map<T, Set<T>>()
-  order = keys_in_postorder(relation)
+  order = keys_in_search_order(relation)
   for at, key in order {
     invariant are_exact(relation, known)
     invariant every x in order[..at] { known.has(x) }
@@ -49,14 +49,15 @@ pub fn transitive_closure<T: Key + Copy + Owned>(relation: SetMultimap<T, T>) ->
 
     // So the panic below can't happen.
     prove known.has(key)
-    closure.add_all(key, known.swap_remove(key) else panic("the postorder has every key"))
+    closure.add_all(key, known.swap_remove(key) else panic("the order has every key"))
   }
 
   closure
 }
 
-// Returns the keys, each after those that it leads to, as far as cycles allow.
-fn keys_in_postorder<T: Key + Copy + Owned>(relation: SetMultimap<T, T>) -> List<T> {
+// Returns the keys, each after those that it leads to, as far as cycles allow. Where some all reach
+// each other, each but the first has an earlier one of them as a value, and can take its answer.
+fn keys_in_search_order<T: Key + Copy + Owned>(relation: SetMultimap<T, T>) -> List<T> {
   claim every key, _ in relation.groups { result.has(key) }
 
   keys = relation.keys()
@@ -66,7 +67,13 @@ fn keys_in_postorder<T: Key + Copy + Owned>(relation: SetMultimap<T, T>) -> List
     }
   })
 
-  links.postorder(List.filled_by(keys.size, at => at)).map(at => keys[at])
+  // Walking the links backward finds each key from one of its values. The sort is stable, so it
+  // keeps that order within a component.
+  var order = links.reversed().postorder(List.filled_by(keys.size, at => at))
+  order.reverse()
+  components = links.strongly_connected_components()
+  order.sort_by_int(at => components.labels[at])
+  order.map(at => keys[at])
 }
 
 // Returns all that the starts reach. `known` has the answer for some keys, and the search may take
@@ -85,11 +92,8 @@ fn search<T: Key + Copy + Owned>(
     invariant every x in starts[..at] { is_covered(relation, x, reached, pending) }
 
     proof search_stays_in_reach(relation, starts, start)
-    pending.append(relation.get(start).keys())
+    pending.append(values_by_answer_size(relation, start, known))
   }
-
-  // The largest known answers are taken first, since they often cover the other pending values.
-  pending.sort_by_int(value => known.get(value)?.size else 0)
 
   // Known answers can overlap, so adding them up could cost far more than visiting every pair.
   var allowance = relation.size
@@ -109,12 +113,26 @@ fn search<T: Key + Copy + Owned>(
       allowance -= ends.size
       reached.add_all(ends)
     } else {
-      pending.append(relation.get(key).keys())
+      pending.append(values_by_answer_size(relation, key, known))
     }
   }
 
   proof search_is_complete(relation, starts, reached)
   reached
+}
+
+// Returns the key's values with the largest known answers last. A search takes those first, since
+// they often cover the other values.
+fn values_by_answer_size<T: Key + Copy + Owned>(
+  relation: SetMultimap<T, T>,
+  key: T,
+  known: Map<T, Set<T>>,
+) -> List<T> {
+  claim every value: T { result.has(value) == relation.has(key, value) }
+
+  var values = relation.get(key).keys()
+  values.sort_by_int(value => known.get(value)?.size else 0)
+  values
 }
 
 // The claims above are written in terms of these definitions.
