@@ -67,12 +67,9 @@ fn keys_in_search_order<T: Key + Copy + Owned>(relation: SetMultimap<T, T>) -> L
     }
   })
 
-  // Walking the links backward finds each key from one of its values. The sort is stable, so it
-  // keeps that order within a component.
+  // A walk against the links comes to a key from one of its values, and finishes the key first.
   var order = links.reversed().postorder(List.filled_by(keys.size, at => at))
   order.reverse()
-  components = links.strongly_connected_components()
-  order.sort_by_int(at => components.labels[at])
   order.map(at => keys[at])
 }
 
