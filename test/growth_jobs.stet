@@ -28,8 +28,8 @@ pub fn close_falling_chain(n: Size) -> Bool { is_closed(relation_where(n, (a, b)
 
 pub fn close_complete_relation(n: Size) -> Bool { is_closed(relation_where(n, (_, _) => true)) }
 
-// This has few pairs for its values. Each spoke's search goes through the hub, which has no answer
-// yet, to many feeders whose answers are large and all the same.
+// This has few pairs for its values. Each spoke is on a cycle with the hub, which leads to many
+// feeders whose answers are large and all the same.
 pub fn close_hub_with_feeders(n: Size) -> Bool {
   count = n.isqrt()
   var relation = SetMultimap<(Char, Int), (Char, Int)>.new()
@@ -47,6 +47,22 @@ pub fn close_hub_with_feeders(n: Size) -> Bool {
 
   for at in 0..count { relation.add(hub, ('f', at)) }
   transitive_closure(relation).size == count + count * (count + 1) + (count + 1) * (3 * count + 2)
+}
+
+// These hubs are on no cycle, so each has its own search. It's far cheaper to go through the
+// feeders' pairs than to add up all their answers.
+pub fn close_separate_hubs(n: Size) -> Bool {
+  count = n.isqrt() / 5
+  leaves = 50 * count
+  var relation = SetMultimap<(Char, Int), (Char, Int)>.new()
+  pool = ('p', 0)
+  for at in 0..leaves { relation.add(pool, ('l', at)) }
+  for at in 0..count {
+    relation.add(('f', at), pool)
+    for hub in 0..count { relation.add(('h', hub), ('f', at)) }
+  }
+
+  transitive_closure(relation).size == leaves + count * (leaves + 1) + count * (count + leaves + 1)
 }
 
 // Each of a few teams has every person, and each person leads back, so all reach each other.
