@@ -70,6 +70,7 @@ Looking up, adding and removing take constant time on average, except that a lis
 - `of_pairs`, `group_by` and `group_iterator_by` put every item under its key, and nothing else there. A list has them in their order.
 - Grouping and `filter` fail exactly when your function or iterator does. If several items would fail, `group_by` gives the earliest one's failure.
 - `sort_keys` sorts the keys and changes no key's values. `sort_values` sorts each key's values and moves no key, and in a list, values that tie stay in their order.
+- Two set multimaps are `==` exactly when they have the same pairs. Two list multimaps are only `==` if each key has equal values in the same order.
 - Converting keeps every distinct pair, and adds none.
 - Inverting turns every pair around, as many times as a list has it. Inverting a set multimap twice gives one that's `==` to the original.
 - Composing gives each key exactly what its values lead to, and for lists, in the order above.
@@ -86,7 +87,7 @@ Looking up, adding and removing take constant time on average, except that a lis
 - The order of an inverted list, and of a set's values wherever it isn't listed above.
 - Functions that keep state, and that yours is asked about each item once, in order, until it fails.
 - Which failure you get from `filter` or `group_iterator_by`.
-- That `==` ignores the order of a list multimap's keys, but not of its values.
+- That list multimaps with the same lists are `==`, whatever order their keys are in.
 - The costs. test/growth.sh counts the work of editing, searching and closing at two sizes, and fails if it grows too fast.
 
 The tests also run both kinds, and the closure, against plain models, one of which has every order.

@@ -122,6 +122,27 @@ pub fn set_from_feed(words: [Text], breaks: Bool, keys: Map<Text, Int>) -> SetMu
   SetMultimap.group_iterator_by(feed, word => keys.get(word) else fail Missing { word })
 }
 
+// The laws below, and many tests, rely on `==` to notice a difference.
+
+pub fn compare_sets(a: SetMultimap<Int, Text>, b: SetMultimap<Int, Text>) -> Bool {
+  spec have_same_pairs = every key: Int {
+    every value: Text { a.has(key, value) == b.has(key, value) }
+  }
+
+  claim result == have_same_pairs
+
+  prove if have_same_pairs { a == b } by { multimap.same_pairs_are_equal(a, b) }
+  a == b
+}
+
+pub fn compare_lists(a: ListMultimap<Int, Text>, b: ListMultimap<Int, Text>) -> Bool {
+  claim if result {
+    every key: Int { a.get(key) == b.get(key) }
+  }
+
+  a == b
+}
+
 // Inverting a set multimap twice gives back the original.
 pub fn invert_twice(relation: SetMultimap<Int, Text>) -> Bool {
   claim result

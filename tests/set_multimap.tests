@@ -19,6 +19,10 @@ test "equality ignores the order of pairs" (pairs: List<(Bool, u8)>) {
   expect SetMultimap.of_pairs(pairs) == SetMultimap.of_pairs(pairs.reversed())
 }
 
+test "equality notices any other difference" (a: List<(Name, Bool)>, b: List<(Name, Bool)>) {
+  expect (SetMultimap.of_pairs(a) == SetMultimap.of_pairs(b)) == (Set.of(a) == Set.of(b))
+}
+
 test "a key goes with its last value" {
   var numbers = SetMultimap.of_pairs([('a', 1), ('a', 2), ('b', 3)])
   expect numbers.remove('a', 1) and not numbers.remove('a', 1) and numbers.has_key('a')
