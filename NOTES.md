@@ -3,6 +3,7 @@
 ## Open questions about the spec
 - **Does "insertion order" cover the keys too?** It's taken to mean the order of one key's values. Keys are in the order they arrived, until one is removed: the last key then takes its place, as in a Map, so that a removal doesn't have to visit every key.
 - **Where are orderings needed?** Only to sort. Storage is by hashing, so a key type needs no `<`.
+- **How fast must large, dense relations be?** The spec doesn't say. Composing sets, and closing dense layers, can be cubic (README.md has times). Numbering the values and using bit sets would be many times faster there, but would need new proofs, and a second way for sparse relations.
 
 ## Rules that must always hold
 1. A key is there exactly when it has a value. Removing or filtering out its last value removes the key.

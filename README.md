@@ -59,7 +59,13 @@ A key can be of any type that a Map's key can, as long as it holds no borrow, so
 - `==` ignores every order but that of a list's values. So two equal list multimaps can have different inverses, unless you sort their keys first.
 
 ## Cost
-Looking up, adding and removing take constant time on average, except that a list's `has` and `remove` search the key's values. A closure over n values can have n² pairs, and at worst takes time in proportion to n times the relation's size. It reuses finished searches, so closing 2,000 values that all lead to each other takes about 0.2 s. test/large.stet times the bulk calls on two million pairs.
+- Looking up, adding and removing take constant time on average, except that a list's `has` and `remove` take time in proportion to the key's values. To remove many of those, use `retain`.
+- `reachable` takes time in proportion to its starts and the pairs on the way.
+- Composing takes a step for each route through the two, even where a set keeps just one pair for many routes. A relation that has every pair on 1,000 values takes about 4 s to compose with itself.
+- A closure over n values can have n² pairs, and at worst takes time in proportion to n times the relation's size. Three layers of 2,000 values, where each has the whole of the next layer, take about 40 s.
+- Most closures are far faster, because they reuse finished searches. Closing 2,000 values that all reach each other takes 0.1 to 0.3 s, however they're linked.
+
+test/large.stet times the bulk calls on two million pairs.
 
 ## What's proved
 - No call leaves a key without values, and `size` is always the number of pairs.
@@ -88,6 +94,6 @@ Looking up, adding and removing take constant time on average, except that a lis
 - Functions that keep state, and that yours is asked about each item once, in order, until it fails.
 - Which failure you get from `filter` or `group_iterator_by`.
 - That list multimaps with the same lists are `==`, whatever order their keys are in.
-- The costs. test/growth.sh counts the work of editing, searching and closing at two sizes, and fails if it grows too fast.
+- The costs. test/growth.sh counts the work of editing, searching and closing at two sizes, on fixed and drawn shapes, and fails if it grows too fast.
 
 The tests also run both kinds, and the closure, against plain models, one of which has every order.

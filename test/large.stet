@@ -33,6 +33,16 @@ fn time_closures() {
   time_closure("a ring", ring, node_count * node_count)
   time_closure("a closed ring", transitive_closure(ring), node_count * node_count)
 
+  var members = SetMultimap<Int, Int>.new()
+  for team in 0..node_count / 4 {
+    for person in node_count / 4..node_count {
+      members.add(team, person)
+      members.add(person, team)
+    }
+  }
+
+  time_closure("teams and people", members, node_count * node_count)
+
   separate = SetMultimap.of_pairs(List.filled_by(pair_count, n => (n, -1 - n)))
   time_closure("pairs that don't meet", separate, pair_count)
 }
