@@ -25,13 +25,12 @@ check() {
   fi
 }
 
-plain=$(grep -o '^pub fn [a-z_]*(n: Size)' $jobs)
-for job in $(echo "$plain" | cut -d' ' -f3 | cut -d'(' -f1); do
-  check "$job" "$job($sizes)"
-done
-
-drawn=$(grep -o '^pub fn [a-z_]*(n: Size, seed: Int)' $jobs)
-for job in $(echo "$drawn" | cut -d' ' -f3 | cut -d'(' -f1); do
-  for seed in $(seq 24); do check "$job with seed $seed" "$job($sizes, $seed)"; done
+names=$(grep -o '^pub fn [a-z_]*' $jobs)
+for job in $(echo "$names" | cut -d' ' -f3); do
+  if grep -q "^pub fn $job(.*seed" $jobs; then
+    for seed in $(seq 24); do check "$job with seed $seed" "$job($sizes, $seed)"; done
+  else
+    check "$job" "$job($sizes)"
+  fi
 done
 exit $status
