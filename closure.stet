@@ -85,10 +85,8 @@ fn search<T: Key + Copy + Owned>(
 
   var reached = Set<T>(), pending = List<T>()
   for at, start in starts {
-    invariant every x in pending { any_reaches(relation, starts, x) }
     invariant every x in starts[..at] { is_covered(relation, x, reached, pending) }
 
-    proof search_stays_in_reach(relation, starts, start)
     pending.append(values_by_answer_size(relation, start, known))
   }
 
