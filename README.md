@@ -63,7 +63,7 @@ A key can be of any type that a Map's key can, as long as it holds no borrow, so
 - `reachable` takes time in proportion to its starts and the pairs on the way.
 - Composing takes a step for each route through the two, even where a set keeps just one pair for many routes. A relation that has every pair on 1,000 values takes about 4 s to compose with itself.
 - A closure over n values can have n² pairs, and at worst takes time in proportion to n times the relation's size. Three layers of 2,000 values, where each has the whole of the next layer, take about 40 s.
-- Most closures are far faster, because they reuse finished searches. Closing 2,000 values that all reach each other takes 0.1 to 0.3 s, however they're linked.
+- Most closures are far faster, because they reuse finished searches. Closing 2,000 values that all reach each other takes under half a second, however they're linked.
 
 test/large.stet times the bulk calls on two million pairs.
 
