@@ -1,9 +1,7 @@
 # Notes
 
 ## Open questions about the spec
-- **Does "insertion order" cover the keys too?** It's taken to mean the order of one key's values. Keys are in the order they arrived, until one is removed: the last key then takes its place, as in a Map, so that a removal doesn't have to visit every key.
-- **Where are orderings needed?** Only to sort. Storage is by hashing, so a key type needs no `<`.
-- **How fast must large, dense relations be?** The spec doesn't say. Composing sets, and closing dense layers, can be cubic (README.md has times). Numbering the values and using bit sets would be many times faster there, but would need new proofs, and a second way for sparse relations.
+None.
 
 ## Rules that must always hold
 1. A key is there exactly when it has a value. Removing or filtering out its last value removes the key.
@@ -13,6 +11,9 @@
 5. Inverting turns every pair around, so inverting a set multimap twice gives back the original.
 6. Composing pairs a key with exactly what its values lead to in the second multimap.
 7. The closure pairs a key with exactly what it reaches in one or more steps, even through cycles, and closing it again changes nothing.
+8. A plan has the starts and all that they reach, each exactly once, and nothing else.
+9. For every pair between a plan's values, either both are in one part or the key's stage is strictly earlier. Two values share a part only if they reach each other.
+10. There's a route exactly when the starts reach the goal, every step of it is a pair, and no route is shorter.
 
 ## Other rules
 - Grouping and `filter` ask about each item once, in order, and stop at the first failure. An iterator isn't read any further.
@@ -20,3 +21,7 @@
 - The closure's keys are in the relation's order.
 - `retain` asks about each pair once, in order, so its test may keep state. That test can't fail, since a failure would leave the job half done. `filter`'s can.
 - The closure orders its work with the `graph` package, so it panics on a relation that's too large for that, which takes over a billion keys or pairs.
+- A plan's part is a cycle if it has several values, or one that's paired with itself. It's in the stage just after the latest other part of the plan that reaches it, or else in the first.
+- A plan's order is the order in which values are found: the starts as listed, and then each found value's own, in its set's order. Cycles are in the order of the keys.
+- A route has at least one step. Among the shortest, the earliest start wins, and then the value that's earlier in its set.
+- A plan or a route costs in proportion to the starts and the pairs on the way, and the cycles in proportion to the multimap.
