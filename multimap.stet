@@ -14,5 +14,6 @@ part conversions
 part sorting
 part relations
 part closure
+part route
 part proofs/lemmas
 part proofs/order

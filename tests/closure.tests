@@ -1,4 +1,5 @@
 import multimap { SetMultimap, reachable, transitive_closure }
+import ./samples { Node }
 
 test "a key is paired with itself only if it's on a cycle" {
   links = SetMultimap.of_pairs([('a', 'b'), ('b', 'c'), ('c', 'b'), ('c', 'd'), ('e', 'e')])
@@ -19,8 +20,6 @@ test "a long chain doesn't run out of stack" {
   chain = SetMultimap.of_pairs(List.filled_by(100_000, n => (n, n + 1)))
   expect reachable(chain, [0]).size == 100_000
 }
-
-type Node = Int where 0 <= it < 8
 
 // Joins two pairs into a third, until that adds nothing.
 fn plain_closure(pairs: [(Node, Node)]) -> Set<(Node, Node)> {
