@@ -15,5 +15,7 @@ part sorting
 part relations
 part closure
 part route
+part components
+part plan
 part proofs/lemmas
 part proofs/order

@@ -1,0 +1,98 @@
+// Sorts numbered nodes into components, which are the groups that all reach each other.
+// `links[node]` lists the nodes that a node leads to in one step.
+//
+// The graph package can do this too, but it doesn't claim that its answer is right, and a plan's
+// rules rest on that.
+
+part of multimap
+
+// Components are numbered so that a link never leads to a higher one.
+data Components {
+  // The number of each node's component.
+  labels: List<Size>,
+  // Each component's nodes, from lowest to highest.
+  members: List<List<Size>>,
+}
+
+fn Components.of(links: [List<Size>]) -> Components {
+  var walk = Walk.new(links)
+  while not walk.pending.is_empty() or not walk.groups.is_empty() { walk.step(links) }
+
+  var labels = List<Size>(), members = List.filled(walk.closed_count, List<Size>())
+  for node, mark in walk.marks {
+    :closed(label) = mark else panic("the walk closes every node")
+    labels.push(label)
+    members[label].push(node)
+  }
+
+  Components { labels, members }
+}
+
+// Returns the components' numbers, in the order of their first nodes.
+fn Components.in_order(self) -> List<Size> {
+  var order = List<Size>()
+  for node, label in @labels {
+    if @members[label][0] == node { order.push(label) }
+  }
+
+  order
+}
+
+// A depth-first walk that finds components by the path-based method. It keeps its own stacks, so a
+// long chain is no problem.
+type Walk {
+  marks: List<Mark>,
+  // The nodes that have been entered but have no component yet. Each reaches all the later ones.
+  path: List<Size> = [],
+  // The path, cut into stretches whose nodes are known to reach each other.
+  groups: List<Group> = [],
+  // The nodes to look at, last first. That's every node, and then each group's unfollowed links.
+  pending: List<Size>,
+  closed_count: Size = 0,
+}
+
+// An open node has a place on the path, and a closed one has the number of its component.
+type Mark = unseen | open(Size) | closed(Size)
+
+// Where a group's share of each list begins.
+data Group { path_start: Size, pending_start: Size }
+
+fn Walk.new(links: [List<Size>]) -> Walk {
+  Walk {
+    marks: List.filled(links.size, Mark.unseen),
+    pending: List.filled_by(links.size, at => at),
+  }
+}
+
+fn Walk.step(edit self, links: [List<Size>]) {
+  if @groups.last() is some(group) and group.pending_start == @pending.size {
+    @close_group()
+    return
+  }
+
+  match @marks[@pending[@pending.size - 1]] {
+    :unseen => @enter_next(links)
+
+    // The link leads back before the last group, which is therefore one with the group before it.
+    // The link stays pending, since it may lead further back still.
+    :open(at) if at < @groups[@groups.size - 1].path_start => _ = @groups.pop()
+    :open(_) | :closed(_) => _ = @pending.pop()
+  }
+}
+
+// Puts the next pending node on the path, as a group of its own.
+fn Walk.enter_next(edit self, links: [List<Size>]) {
+  node = @pending.remove(@pending.size - 1)
+  @marks[node] = :open(@path.size)
+  @groups.push(Group { path_start: @path.size, pending_start: @pending.size })
+  @path.push(node)
+  @pending.extend(links[node])
+}
+
+// The last group has no links left to follow, and none of them led back, so it's a whole component.
+fn Walk.close_group(edit self) {
+  group = @groups.remove(@groups.size - 1)
+  for node in @path[group.path_start..] { @marks[node] = :closed(@closed_count) }
+  @path.truncate(group.path_start)
+  @closed_count += 1
+}

@@ -1,0 +1,47 @@
+// The cycles of a relation from a type to itself.
+
+part of multimap
+
+// Returns each group of values that all reach each other, and each value that only its own pair
+// puts on a cycle. A cycle's values are in the order of the keys, and so are the cycles, by their
+// first values.
+pub fn cycles<T: Key + Copy + Owned>(relation: SetMultimap<T, T>) -> List<List<T>> {
+  // Only a key can be on a cycle, and these are all found first.
+  region = Region.of(relation, relation.keys())
+  components = Components.of(region.links)
+  var found = List<List<T>>()
+  for label in components.in_order() {
+    nodes = components.members[label]
+    if region.is_cycle(nodes) { found.push(region.values_at(nodes)) }
+  }
+
+  found
+}
+
+// Some starts and all that they reach. Each value is a node, numbered by when it was found.
+type Region<T: Key + Copy + Owned> { values: Set<T>, links: List<List<Size>> }
+
+fn Region.of(relation: SetMultimap<T, T>, starts: [T]) -> Region<T> {
+  var values = Set.of(starts), links = List<List<Size>>()
+  while links.size < values.size {
+    var targets = List<Size>()
+    for value in relation.get(values.key_at(links.size)) {
+      targets.push(position_or_add(edit values, value))
+    }
+
+    links.push(targets)
+  }
+
+  Region { values, links }
+}
+
+fn position_or_add<T: Key + Copy + Owned>(edit values: Set<T>, value: T) -> Size {
+  if values.position(value) is some(at) { return at }
+  values.add(value)
+  values.size - 1
+}
+
+fn Region.values_at(self, nodes: [Size]) -> List<T> { nodes.map(node => @values.key_at(node)) }
+
+// Whether the component that has these nodes is a cycle.
+fn Region.is_cycle(self, nodes: [Size]) -> Bool { nodes.size > 1 or @links[nodes[0]].has(nodes[0]) }
