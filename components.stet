@@ -38,6 +38,22 @@ fn Components.in_order(self) -> List<Size> {
   order
 }
 
+// Returns a depth for each component. That's one more than the greatest of the others that link to
+// it, or 0 if there are none.
+fn Components.depths(self, links: [List<Size>]) -> List<Size> {
+  var depths = List<Size>.filled(@members.size, 0)
+  for label, nodes in reverse @members {
+    for node in nodes {
+      for target in links[node] {
+        next = @labels[target]
+        if next != label { depths[next] = max(depths[next], depths[label] + 1) }
+      }
+    }
+  }
+
+  depths
+}
+
 // A depth-first walk that finds components by the path-based method. It keeps its own stacks, so a
 // long chain is no problem.
 type Walk {

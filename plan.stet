@@ -1,6 +1,36 @@
-// The cycles of a relation from a type to itself.
+// Plans and cycles, for a relation in which a pair (a, b) means that a change to a affects b.
 
 part of multimap
+
+// Values that all reach each other, or else one value, which is only a cycle if it's paired with
+// itself.
+pub data Part<T> { values: List<T>, is_cycle: Bool }
+
+// Returns the starts and all that they reach, as a list of stages. A part is in the stage just
+// after the latest other part that reaches it, so the parts of one stage can be rebuilt side by
+// side.
+//
+// Values, and the parts of a stage, are in the order they're found: first the starts, and then the
+// values of each in turn. It only looks at the pairs on the way.
+pub fn plan<T: Key + Copy + Owned>(
+  relation: SetMultimap<T, T>,
+  starts: [T],
+) -> List<List<Part<T>>> {
+  region = Region.of(relation, starts)
+  components = Components.of(region.links)
+  depths = components.depths(region.links)
+  var stages = List<List<Part<T>>>()
+  for label in components.in_order() {
+    nodes = components.members[label]
+    stages.grow_to(depths[label] + 1, [])
+    stages[depths[label]].push(Part {
+      values: region.values_at(nodes),
+      is_cycle: region.is_cycle(nodes),
+    })
+  }
+
+  stages
+}
 
 // Returns each group of values that all reach each other, and each value that only its own pair
 // puts on a cycle. A cycle's values are in the order of the keys, and so are the cycles, by their

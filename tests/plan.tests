@@ -1,8 +1,59 @@
-import multimap { SetMultimap, cycles, transitive_closure }
-import ./samples { Node, chain_of, numbered, project, small_relations, sparse_case, tangle }
+import multimap { Part, SetMultimap, cycles, plan, transitive_closure }
+import ./samples {
+  Node, chain_of, numbered, project, small_relations, sparse_case, tangle, two_ways,
+}
+
+// Puts | between stages, commas between parts, and brackets around a cycle.
+fn show_plan(relation: SetMultimap<Text, Text>, starts: [Text]) -> Text {
+  plan(relation, starts).map(stage => stage.map(show_part).join(", ")).join(" | ")
+}
+
+fn show_part(shown: Part<Text>) -> Text {
+  if shown.is_cycle { "({shown.values.join(" ")})" } else { shown.values.join(" ") }
+}
 
 fn show_cycles(relation: SetMultimap<Text, Text>) -> Text {
   cycles(relation).map(values => "({values.join(" ")})").join(", ")
+}
+
+test "a part waits for the latest one that reaches it, and for nothing outside the plan" {
+  expect show_plan(project(), ["config"]) == "config | net, log | main, http | server"
+}
+
+test "a start counts once, needn't be in a pair, and can be in a later stage" {
+  expect show_plan(project(), ["main", "readme", "net", "main"])
+    == "readme, net | main, http | server"
+}
+
+test "every key gives a full build, and no starts give no stages" {
+  expect show_plan(project(), project().keys()) == "config, util | net, log | main, http | server"
+  expect plan(project(), []).is_empty()
+}
+
+test "a cycle is one part, in the order that it's found" {
+  var links = tangle()
+  expect show_plan(links, ["b", "x"]) == "(b c a), (x) | (d e) | f"
+  expect show_plan(links, ["e"]) == "(e d) | f"
+  links.remove("c", "a")
+  expect show_plan(links, ["b", "x"]) == "b, (x) | c, (d e) | f"
+}
+
+test "a stage follows the order of the starts and of their sets" {
+  var links = two_ways()
+  expect show_plan(links, ["a", "b"]) == "a, b | q, p | z"
+  expect show_plan(links, ["b", "a"]) == "b, a | p, q | z"
+  links.sort_values()
+  expect show_plan(links, ["a", "b"]) == "a, b | p, q | z"
+}
+
+data Target { name: Text }
+
+test "the values need no ordering" {
+  (app, lib) = (Target { name: "app" }, Target { name: "lib" })
+  links = SetMultimap.of_pairs([(lib, app), (app, lib)])
+  expect plan(links, [app]) == [[Part { values: [app, lib], is_cycle: true }]]
+  expect cycles(links) == [[lib, app]]
+  expect multimap.shortest_route(links, [lib], app) == [lib, app]
 }
 
 test "cycles are in the order of the keys" {
@@ -17,7 +68,10 @@ test "cycles are in the order of the keys" {
 test "a long chain or cycle doesn't run out of stack" {
   var chain = chain_of(50_000)
   expect cycles(chain).is_empty()
+  expect plan(chain, [0]).size == 50_001
   chain.add(50_000, 0)
+  expect plan(chain, [5])
+    == [[Part { values: List.filled_by(50_001, n => (n + 5) % 50_001), is_cycle: true }]]
   expect cycles(chain) == [List.filled_by(50_001, n => n)]
 }
 
@@ -31,21 +85,51 @@ fn plain_parts(closure: SetMultimap<Int, Int>, values: [Int]) -> List<List<Int>>
   parts
 }
 
-fn expect_plain_answers(relation: SetMultimap<Int, Int>) {
+fn found_order(relation: SetMultimap<Int, Int>, starts: [Int]) -> List<Int> {
+  var found = List<Int>(), at = 0
+  for start in starts { found.push_unique(start) }
+  while at < found.size {
+    for value in relation.get(found[at]) { found.push_unique(value) }
+    at += 1
+  }
+
+  found
+}
+
+// Each stage takes the parts that none of the other remaining ones reach.
+fn plain_plan(relation: SetMultimap<Int, Int>, starts: [Int]) -> List<List<Part<Int>>> {
   closure = transitive_closure(relation)
-  parts = plain_parts(closure, relation.keys())
-  expect cycles(relation) == parts.filter(values => closure.has(values[0], values[0]))
+  var left = plain_parts(closure, found_order(relation, starts)), stages = List<List<Part<Int>>>()
+  while not left.is_empty() {
+    ready = left.filter(b => not left.any(a => a != b and closure.has(a[0], b[0])))
+    stages.push(ready.map(values => Part { values, is_cycle: closure.has(values[0], values[0]) }))
+    left.retain(values => not ready.has(values))
+  }
+
+  stages
 }
 
-test "the answers match a plain model" (pairs: List<(Node, Node)>) {
-  expect_plain_answers(numbered(pairs))
+fn plain_cycles(relation: SetMultimap<Int, Int>) -> List<List<Int>> {
+  closure = transitive_closure(relation)
+  plain_parts(closure, relation.keys()).filter(values => closure.has(values[0], values[0]))
 }
 
-test "so do those for a sparse relation" (seed: Int) {
-  (relation, _) = sparse_case(seed)
-  expect_plain_answers(relation)
+fn expect_plain_answers(relation: SetMultimap<Int, Int>, starts: [Int]) {
+  expect plan(relation, starts) == plain_plan(relation, starts)
+  expect plan(relation, relation.keys()) == plain_plan(relation, relation.keys())
+  expect cycles(relation) == plain_cycles(relation)
 }
 
-test "so do those for every relation on three values" {
-  for relation in small_relations() { expect_plain_answers(relation) }
+test "plans and cycles match a plain model" (pairs: List<(Node, Node)>, starts: List<Node>) {
+  expect_plain_answers(numbered(pairs), starts.map(start => Int(start)))
+}
+
+test "so do those of a sparse relation" (seed: Int) {
+  (relation, starts) = sparse_case(seed)
+  expect_plain_answers(relation, starts)
+}
+
+test "so do those of every relation on three values" {
+  starts: List<Int> = each([0], [2, 0], [1, 2, 0])
+  for relation in small_relations() { expect_plain_answers(relation, starts) }
 }
