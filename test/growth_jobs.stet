@@ -1,6 +1,8 @@
 // Jobs whose work should be in proportion to n, which growth.sh checks. Each returns whether its
 // result had the right size. One that takes a seed draws its shape from that, and is run with many.
-import multimap { ListMultimap, SetMultimap, reachable, transitive_closure }
+import multimap {
+  ListMultimap, SetMultimap, cycles, plan, reachable, shortest_route, transitive_closure,
+}
 import random
 
 // A relation on about the square root of n values, so that its closure has about n pairs.
@@ -95,6 +97,33 @@ pub fn search_from_repeated_start(n: Size) -> Bool {
   reachable(relation, List.filled(n, -1)).size == count
 }
 
+pub fn plan_and_route_from_each_key(n: Size) -> Bool {
+  relation = SetMultimap.of_pairs(separate_pairs(n))
+  relation.keys().all(key => {
+    plan(relation, [key]).size == 2
+      and shortest_route(relation, [key], -1 - key)?.size == 2
+      and shortest_route(relation, [key], key) is none
+  })
+}
+
+// Each value leads to the next two, so there are very many routes. With the way back, the search
+// has a long path to merge into one cycle.
+pub fn plan_and_route_on_ladder(n: Size) -> Bool {
+  var relation = SetMultimap<Int, Int>.new()
+  for at in 0..n { relation.add_all(at, Set.of([at + 1, at + 2])) }
+  if plan(relation, [0]).size != n + 1 or not cycles(relation).is_empty() { return false }
+  relation.add(n, 0)
+  cycles(relation).map(values => values.size) == [n + 1]
+    and shortest_route(relation, [0], 0)?.size == n / 2 + 2
+}
+
+// Each value leads back to the first as well as onward, so one cycle grows a value at a time.
+pub fn plan_growing_cycle(n: Size) -> Bool {
+  var relation = SetMultimap<Int, Int>.new()
+  for at in 0..n { relation.add_all(at, Set.of([0, at + 1, at / 2])) }
+  plan(relation, [0]).map(stage => stage[0].values.size) == [n, 1]
+}
+
 pub fn fill_and_empty_one_key(n: Size) -> Bool {
   var lists = ListMultimap<Int, Int>.new(), sets = SetMultimap<Int, Int>.new()
   for value in 0..n {
@@ -172,6 +201,20 @@ pub fn search_drawn_relation(n: Size, seed: Int) -> Bool {
   variety = [1, 5, width, 3 * width][rng.below(4)]
   starts = List.filled_by(n, _ => rng.below(variety))
   reachable(relation, starts).size == reachable(relation, List.filled_by(variety, at => at)).size
+}
+
+// The same goes for a plan, a route and the cycles.
+pub fn plan_drawn_relation(n: Size, seed: Int) -> Bool {
+  var rng = random.new(seed)
+  width = n.isqrt()
+  relation = drawn_relation(edit rng, width, rng.sample(links_among(3), 5))
+  variety = [1, 5, width, 3 * width][rng.below(4)]
+  starts = List.filled_by(n, _ => rng.below(variety))
+  reached = reachable(relation, starts)
+  planned = plan(relation, starts).sum(stage => stage.sum(each_part => each_part.values.size))
+  planned == reached.union(Set.of(starts)).size
+    and (shortest_route(relation, starts, 0) is not none) == reached.has(0)
+    and cycles(relation).sum(values => values.size) <= relation.key_count()
 }
 
 // Values that all reach each other share one answer, so closing them should cost no more than

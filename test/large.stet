@@ -1,5 +1,7 @@
 // Times the package on large inputs of several shapes, and checks the size of each result.
-import multimap { ListMultimap, SetMultimap, reachable, transitive_closure }
+import multimap {
+  ListMultimap, Part, SetMultimap, cycles, plan, reachable, shortest_route, transitive_closure,
+}
 
 const pair_count = 2_000_000
 const node_count = 2_000
@@ -8,7 +10,7 @@ const node_count = 2_000
 fn time(name: Str, expected_size: Int, job: fn() -> Int) {
   start = Clock.monotonic()
   size = job()
-  if size != expected_size { panic("{name} made {size} pairs, and not {expected_size}") }
+  if size != expected_size { panic("{name} gave {size}, and not {expected_size}") }
   Console.print("{name.pad_end(44)}{(Clock.monotonic() - start).ms()} ms")
 }
 
@@ -47,6 +49,26 @@ fn time_closures() {
   time_closure("pairs that don't meet", separate, pair_count)
 }
 
+fn time_plans() {
+  var chain = chain_of(1_000_000)
+  time("plan a chain", 1_000_001, () => plan(chain, [0]).size)
+  time("route along a chain", 1_000_001, () => shortest_route(chain, [0], 1_000_000)?.size else 0)
+  time("list a chain's cycles", 0, () => cycles(chain).size)
+
+  last_three: List<List<Part<Int>>> =
+    List.filled_by(3, n => [Part { values: [999_998 + n], is_cycle: false }])
+  time("plan a chain's end 10,000 times", 10_000, () => {
+    List.filled(10_000, 999_998).count(start => plan(chain, [start]) == last_three)
+  })
+
+  chain.add(1_000_000, 0)
+  from_zero = List.filled_by(1_000_001, n => n)
+  from_five = Part { values: from_zero[5..] + from_zero[..5], is_cycle: true }
+  time("list a ring's cycles", 1, () => Int(cycles(chain) == [from_zero]))
+  time("plan a ring", 1, () => Int(plan(chain, [5]) == [[from_five]]))
+  time("route around a ring", 1_000_002, () => shortest_route(chain, [5], 5)?.size else 0)
+}
+
 fn main() {
   numbers = List.filled_by(pair_count, n => n)
   lists = ListMultimap.group_by(numbers, n => n % 1000)
@@ -76,4 +98,5 @@ fn main() {
   })
 
   time_closures()
+  time_plans()
 }
