@@ -21,7 +21,3 @@ None.
 - The closure's keys are in the relation's order.
 - `retain` asks about each pair once, in order, so its test may keep state. That test can't fail, since a failure would leave the job half done. `filter`'s can.
 - The closure orders its work with the `graph` package, so it panics on a relation that's too large for that, which takes over a billion keys or pairs.
-- A plan's part is a cycle if it has several values, or one that's paired with itself. It's in the stage just after the latest other part of the plan that reaches it, or else in the first.
-- A plan's order is the order in which values are found: the starts as listed, and then each found value's own, in its set's order. Cycles are in the order of the keys.
-- A route has at least one step. Among the shortest, the earliest start wins, and then the value that's earlier in its set.
-- A plan or a route costs in proportion to the starts and the pairs on the way, and the cycles in proportion to the multimap.

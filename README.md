@@ -25,6 +25,38 @@ fn main() {
 
 demo/main.stet is a longer program to start from.
 
+## Planning a rebuild
+Here a pair (a, b) means that a change to a affects b.
+
+```stet
+import local/multimap { SetMultimap }
+
+fn main() {
+  affects = SetMultimap<Text, Text>.of_pairs([
+    ("config", "net"),
+    ("config", "log"),
+    ("net", "http"),
+    ("http", "net"),
+    ("http", "server"),
+    ("log", "server"),
+  ])
+
+  // Prints "config", then "net+http, log", and then "server".
+  for stage in multimap.plan(affects, ["config"]) {
+    Console.print(stage.map(job => job.values.join("+")).join(", "))
+  }
+
+  if multimap.shortest_route(affects, ["config"], "server") is some(route) {
+    Console.print(route.join(" > "))  // config > log > server
+  }
+}
+```
+
+- A plan is a list of stages, and a stage is a list of parts that can be rebuilt side by side. It has the starts, even one that's in no pair, and all that they reach, each once.
+- A `Part` has `values` and `is_cycle`. Values that reach each other make one part, which is a cycle. Any other value is a part alone, and is only a cycle if it's paired with itself.
+- A part is in the stage just after the latest other part of the plan that reaches it, or else in the first. So a start can be in a later stage, and values outside the plan hold nothing back.
+- To plan a full build, give every key as a start: `multimap.plan(affects, affects.keys())`.
+
 ## Calls
 A key can be of any type that a Map's key can, as long as it holds no borrow, so use Text and not Str. A set's values have to be usable as keys too. A list's can be anything, though some calls have to copy or compare them, or use them as keys. Only sorting needs `<`.
 
@@ -49,6 +81,11 @@ A key can be of any type that a Map's key can, as long as it holds no borrow, so
 | `lists.to_set_multimap()`, `sets.to_list_multimap()` | Converts between the kinds. A set keeps the first of each repeat. |
 | `multimap.transitive_closure(relation)` | Pairs each key with all that it reaches in one or more steps. |
 | `multimap.reachable(relation, starts)` | Returns what just these keys reach, without building the closure. |
+| `multimap.plan(relation, starts)` | Puts the starts and all that they reach in stages, as above. |
+| `multimap.cycles(relation)` | Returns the values of every part of the whole relation that's a cycle. |
+| `multimap.shortest_route(relation, starts, goal)` | Returns a shortest route from a start to the goal, with both ends, or none. It has at least one step, even if the goal is a start. |
+
+To group a Set or a range, make a list of it first: `group_by(set.keys(), key_of)`, or for `low..high`, `group_by(List.filled_by(high - low, at => low + at), key_of)`.
 
 ## Order
 - Keys, and a set's values, are in the order they arrived. Removing one moves the last into its place, as in a Map. `retain` and `filter` keep the order.
@@ -56,16 +93,19 @@ A key can be of any type that a Map's key can, as long as it holds no borrow, so
 - A composed list has each value replaced, where it stands, by all that the second multimap has for it.
 - Inverting and composing go through the pairs as `pairs()` lists them, so that's how the result's keys, and a set's values, arrive.
 - What a key reaches is in no particular order.
+- A plan goes by when values are found. The starts are found first, as listed. Then each found value is taken in turn, and those of its values that are new follow, in its set's order. A part has its values in that order, and a stage has its parts in the order of their first values.
+- Each of the `cycles` has its values in the order of the keys, and they come in the order of their first values.
+- Among equally short routes, the start that's listed earliest wins, and then, at the first step where they differ, the value that's earlier in its set.
 - `==` ignores every order but that of a list's values. So two equal list multimaps can have different inverses, unless you sort their keys first.
 
 ## Cost
 - Looking up, adding and removing take constant time on average, except that a list's `has` and `remove` take time in proportion to the key's values. To remove many of those, use `retain`.
-- `reachable` takes time in proportion to its starts and the pairs on the way.
+- `reachable`, `plan` and `shortest_route` take time and memory in proportion to their starts and the pairs on the way, and `cycles` in proportion to the whole relation. On a chain or a cycle of a million values, each takes under half a second.
 - Composing takes a step for each route through the two, even where a set keeps just one pair for many routes. A relation that has every pair on 1,000 values takes about 4 s to compose with itself.
 - A closure over n values can have n² pairs, and at worst takes time in proportion to n times the relation's size. Three layers of 2,000 values, where each has the whole of the next layer, take about 40 s.
 - Most closures are far faster, because they reuse finished searches. Closing 2,000 values that all reach each other takes under half a second, however they're linked.
 
-test/large.stet times the bulk calls on two million pairs.
+test/large.stet times the bulk calls on one or two million pairs.
 
 ## What's proved
 - No call leaves a key without values, and `size` is always the number of pairs.
@@ -94,6 +134,7 @@ test/large.stet times the bulk calls on two million pairs.
 - Functions that keep state, and that yours is asked about each item once, in order, until it fails.
 - Which failure you get from `filter` or `group_iterator_by`.
 - That list multimaps with the same lists are `==`, whatever order their keys are in.
-- The costs. test/growth.sh counts the work of editing, searching and closing at two sizes, on fixed and drawn shapes, and fails if it grows too fast.
+- Plans, cycles and routes.
+- The costs. test/growth.sh counts the work of editing, searching, planning and closing at two sizes, on fixed and drawn shapes, and fails if it grows too fast.
 
-The tests also run both kinds, and the closure, against plain models, one of which has every order.
+The tests also run both kinds, the closure, plans, cycles and routes against plain models, one of which has every order.

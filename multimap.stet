@@ -1,7 +1,7 @@
 // Maps from a key to many values. A ListMultimap keeps repeats and their order, and a SetMultimap
 // holds each pair once, so it serves as a relation. In both, a key is present exactly when it has a
 // value. Both can be built by grouping, inverted and composed, and a SetMultimap from a type to
-// itself has a `transitive_closure`.
+// itself has a `transitive_closure`, a `plan` for a rebuild, `cycles` and a `shortest_route`.
 //
 // Keys are in the order they arrived, except that when one is removed, the last takes its place.
 

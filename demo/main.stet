@@ -1,5 +1,5 @@
 // A program that uses the package, as a web server and a build tool would.
-import multimap { ListMultimap, SetMultimap }
+import multimap { ListMultimap, Part, SetMultimap }
 
 fn show_headers() {
   var headers = ListMultimap<Text, Text>.new()
@@ -43,7 +43,37 @@ fn show_build() {
   }
 }
 
+fn show_plan() {
+  affects = SetMultimap<Text, Text>.of_pairs([
+    ("config", "net"),
+    ("config", "log"),
+    ("net", "http"),
+    ("http", "net"),
+    ("http", "server"),
+    ("log", "server"),
+    ("util", "log"),
+  ])
+
+  Console.print("After a change to config:")
+  print_stages(multimap.plan(affects, ["config"]))
+  if multimap.shortest_route(affects, ["config"], "server") is some(route) {
+    Console.print("It affects server by {route.join(" > ")}")
+  }
+
+  Console.print("A full build:")
+  print_stages(multimap.plan(affects, affects.keys()))
+  for cycle in multimap.cycles(affects) { Console.print("Cycle: {cycle.join(", ")}") }
+}
+
+fn print_stages(stages: [List<Part<Text>>]) {
+  for at, stage in stages {
+    jobs = stage.map(job => job.values.join(" + ") + if job.is_cycle { " (a cycle)" } else { "" })
+    Console.print("  {at + 1}. {jobs.join(", ")}")
+  }
+}
+
 fn main() {
   show_headers()
   show_build()
+  show_plan()
 }

@@ -1,6 +1,6 @@
 import system { FakeLog, FakeStdout }
 
-test "the demo prints the headers, and what each change rebuilds" {
+test "the demo prints the headers, what each change rebuilds, and in what order" {
   var stdout = FakeStdout.new()
   with Console = edit stdout, Log = FakeLog.new() { main() }
   expect stdout.out.utf8_lossy().lines() == [
@@ -11,5 +11,15 @@ test "the demo prints the headers, and what each change rebuilds" {
     "app.h rebuilds server",
     "log.h rebuilds server and viewer",
     "net.h rebuilds server",
+    "After a change to config:",
+    "  1. config",
+    "  2. net + http (a cycle), log",
+    "  3. server",
+    "It affects server by config > log > server",
+    "A full build:",
+    "  1. config, util",
+    "  2. net + http (a cycle), log",
+    "  3. server",
+    "Cycle: net, http",
   ]
 }

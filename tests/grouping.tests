@@ -141,3 +141,8 @@ fn is_small(edit asked: List<Int>, n: Int) -> Bool fails BadNumber {
   asked.push(n)
   odd(n) < 3
 }
+
+test "a set or a range is grouped by way of a list" {
+  expect ListMultimap.group_by(Set.of([5, 2, 3]).keys(), n => n % 2).get(1) == [5, 3]
+  expect ListMultimap.group_by(List.filled_by(8 - 3, at => 3 + at), n => n % 2).get(1) == [3, 5, 7]
+}
