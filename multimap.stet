@@ -19,3 +19,4 @@ part components
 part plan
 part proofs/lemmas
 part proofs/order
+part proofs/route
