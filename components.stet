@@ -15,11 +15,26 @@ data Components {
 }
 
 fn Components.of(links: [List<Size>]) -> Components {
+  proved require are_in_range(links)
+  claim result.are_right(links)
+  claim terminates
+
   var walk = Walk.new(links)
-  while not walk.pending.is_empty() or not walk.groups.is_empty() { walk.step(links) }
+  while not walk.pending.is_empty() or not walk.groups.is_empty() {
+    decreases (walk.unseen_count(), walk.height())
+    invariant walk.is_sound(links)
+
+    walk.step(links)
+  }
 
   var labels = List<Size>(), members = List.filled(walk.closed_count, List<Size>())
   for node, mark in walk.marks {
+    invariant labels.size == node and members.size == walk.closed_count
+    invariant every at, label in labels { walk.marks[at] is :closed(same) and same == label }
+    invariant are_listed(labels, members)
+
+    // So the panic below can't happen.
+    prove mark is :closed(_)
     :closed(label) = mark else panic("the walk closes every node")
     labels.push(label)
     members[label].push(node)
@@ -74,6 +89,9 @@ type Mark = unseen | open(Size) | closed(Size)
 data Group { path_start: Size, pending_start: Size }
 
 fn Walk.new(links: [List<Size>]) -> Walk {
+  proved require are_in_range(links)
+  claim result.is_sound(links)
+
   Walk {
     marks: List.filled(links.size, Mark.unseen),
     pending: List.filled_by(links.size, at => at),
@@ -81,23 +99,42 @@ fn Walk.new(links: [List<Size>]) -> Walk {
 }
 
 fn Walk.step(edit self, links: [List<Size>]) {
+  proved require @is_sound(links) and (@pending.size > 0 or @groups.size > 0)
+  claim @is_sound(links)
+  claim @unseen_count() < (old self).unseen_count()
+    or (@unseen_count() == (old self).unseen_count() and @height() < (old self).height())
+
+  spec before = self
   if @groups.last() is some(group) and group.pending_start == @pending.size {
     @close_group()
+    proof closing_is_sound(links, before, self)
     return
   }
 
   match @marks[@pending[@pending.size - 1]] {
-    :unseen => @enter_next(links)
+    :unseen => {
+      @enter_next(links)
+      proof entering_is_sound(links, before, self)
+    }
 
     // The link leads back before the last group, which is therefore one with the group before it.
     // The link stays pending, since it may lead further back still.
-    :open(at) if at < @groups[@groups.size - 1].path_start => _ = @groups.pop()
-    :open(_) | :closed(_) => _ = @pending.pop()
+    :open(at) if at < @groups[@groups.size - 1].path_start => {
+      _ = @groups.pop()
+      proof merging_is_sound(links, before, self, at)
+    }
+
+    :open(_) | :closed(_) => {
+      _ = @pending.pop()
+      proof skipping_is_sound(links, before, self)
+    }
   }
 }
 
 // Puts the next pending node on the path, as a group of its own.
 fn Walk.enter_next(edit self, links: [List<Size>]) {
+  claim has_entered(links, old self, self)
+
   node = @pending.remove(@pending.size - 1)
   @marks[node] = :open(@path.size)
   @groups.push(Group { path_start: @path.size, pending_start: @pending.size })
@@ -107,8 +144,17 @@ fn Walk.enter_next(edit self, links: [List<Size>]) {
 
 // The last group has no links left to follow, and none of them led back, so it's a whole component.
 fn Walk.close_group(edit self) {
+  proved require @marks_match_path() and @groups_are_in_order()
+  claim has_closed(old self, self)
+
   group = @groups.remove(@groups.size - 1)
-  for node in @path[group.path_start..] { @marks[node] = :closed(@closed_count) }
+  for at in group.path_start..@path.size {
+    invariant closes((old self).marks, @marks, group.path_start, at, @closed_count)
+    invariant @marks.count(mark => mark is :unseen) == (old self).unseen_count()
+
+    @marks[@path[at]] = :closed(@closed_count)
+  }
+
   @path.truncate(group.path_start)
   @closed_count += 1
 }

@@ -20,3 +20,6 @@ part plan
 part proofs/lemmas
 part proofs/order
 part proofs/route
+part proofs/links
+part proofs/walk
+part proofs/plan

@@ -52,23 +52,56 @@ pub fn cycles<T: Key + Copy + Owned>(relation: SetMultimap<T, T>) -> List<List<T
 type Region<T: Key + Copy + Owned> { values: Set<T>, links: List<List<Size>> }
 
 fn Region.of(relation: SetMultimap<T, T>, starts: [T]) -> Region<T> {
-  var values = Set.of(starts), links = List<List<Size>>()
-  while links.size < values.size {
-    var targets = List<Size>()
-    for value in relation.get(values.key_at(links.size)) {
-      targets.push(position_or_add(edit values, value))
-    }
-
-    links.push(targets)
+  claim every value: T {
+    result.values.has(value) == (starts.has(value) or any_reaches(relation, starts, value))
   }
 
+  claim result.mirrors(relation)
+  claim terminates
+
+  var values = Set.of(starts), links = List<List<Size>>()
+  while links.size < values.size {
+    decreases Int.max_value() - links.size
+    invariant are_linked(relation, values, links)
+    invariant every x in starts { values.has(x) }
+    invariant every x in values { starts.has(x) or any_reaches(relation, starts, x) }
+
+    next = relation.get(values.key_at(links.size))
+    proof search_stays_in_reach(relation, starts, values.key_at(links.size))
+    links.push(number_all(edit values, next))
+  }
+
+  proof search_is_complete(relation, starts, values)
   Region { values, links }
 }
 
-fn position_or_add<T: Key + Copy + Owned>(edit values: Set<T>, value: T) -> Size {
-  if values.position(value) is some(at) { return at }
-  values.add(value)
-  values.size - 1
+// Returns the position of each of these among the values, where the new ones are added last.
+fn number_all<T: Key + Copy + Owned>(edit values: Set<T>, next: Set<T>) -> List<Size> {
+  claim every x: T { values.has(x) == ((old values).has(x) or next.has(x)) }
+  claim (old values).keys().is_prefix_of(values.keys())
+  claim are_positions(values, next, result)
+
+  var positions = List<Size>()
+  for value in next {
+    invariant every x: T {
+      values.has(x) == ((old values).has(x) or (next.has(x) and not _rest.has(x)))
+    }
+
+    invariant (old values).keys().is_prefix_of(values.keys())
+    invariant every at in positions { at < values.size and next.has(values.key_at(at)) }
+    invariant every x in next {
+      _rest.has(x) or any at in positions { values.key_at(at) == x }
+    }
+
+    if values.position(value) is some(at) {
+      positions.push(at)
+    } else {
+      positions.push(values.size)
+      values.add(value)
+    }
+  }
+
+  positions
 }
 
 fn Region.values_at(self, nodes: [Size]) -> List<T> { nodes.map(node => @values.key_at(node)) }

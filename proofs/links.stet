@@ -1,0 +1,104 @@
+// Reaching among numbered nodes, and what it means for components to be right.
+
+part of multimap
+
+spec fn are_in_range(links: [List<Size>]) -> Bool {
+  every targets in links {
+    every target in targets { target < links.size }
+  }
+}
+
+spec fn leads_in(links: [List<Size>], start: Int, end: Int, steps: Int) -> Bool {
+  decreases steps
+
+  if steps <= 0 { return start == end }
+  any middle in 0..links.size {
+    leads_in(links, start, middle, steps - 1) and any target in links[middle] { target == end }
+  }
+}
+
+// Unlike `reaches`, this allows no steps, so a node leads to itself.
+spec fn leads(links: [List<Size>], start: Int, end: Int) -> Bool {
+  opaque
+
+  any route: Route { leads_in(links, start, end, route.steps) }
+}
+
+proof fn leads_to_itself(links: [List<Size>], node: Int) {
+  claim leads(links, node, node)
+
+  spec route = Route { steps: 0 }
+  prove leads_in(links, node, node, route.steps)
+}
+
+proof fn leads_on(links: [List<Size>], start: Int, middle: Int) {
+  require leads(links, start, middle), 0 <= middle < links.size
+  claim every end in links[middle] { leads(links, start, end) }
+
+  prove every end in links[middle] {
+    every route: Route {
+      if leads_in(links, start, middle, route.steps) { leads(links, start, end) }
+    }
+  } by {
+    spec longer = Route { steps: max(route.steps, 0) + 1 }
+    prove leads_in(links, start, middle, longer.steps - 1)
+    prove leads_in(links, start, end, longer.steps)
+  }
+}
+
+proof fn leads_further(links: [List<Size>], start: Int, middle: Int, end: Int, steps: Int) {
+  require leads(links, start, middle), leads_in(links, middle, end, steps)
+  claim leads(links, start, end)
+  decreases steps
+
+  if steps > 0 {
+    prove every last in 0..links.size {
+      if leads_in(links, middle, last, steps - 1) {
+        every target in links[last] { leads(links, start, target) }
+      }
+    } by {
+      leads_further(links, start, middle, last, steps - 1)
+      leads_on(links, start, last)
+    }
+  }
+}
+
+proof fn leads_through(links: [List<Size>], start: Int, middle: Int, end: Int) {
+  require leads(links, start, middle), leads(links, middle, end)
+  claim leads(links, start, end)
+
+  prove every route: Route {
+    if leads_in(links, middle, end, route.steps) { leads(links, start, end) }
+  } by {
+    leads_further(links, start, middle, end, route.steps)
+  }
+}
+
+// Whether each label lists just the nodes that have it, from lowest to highest.
+spec fn are_listed(labels: [Size], members: [List<Size>]) -> Bool {
+  (every node, label in labels {
+    label < members.size and any member in members[label] { member == node }
+  })
+    and (every label, nodes in members {
+      every node in nodes { node < labels.size and labels[node] == label }
+    })
+    and every nodes in members {
+      every j in 0..nodes.size {
+        every i in 0..j { nodes[i] < nodes[j] }
+      }
+    }
+}
+
+spec fn never_rise(links: [List<Size>], labels: [Size]) -> Bool {
+  labels.size == links.size and every node, targets in links {
+    every target in targets { target < labels.size and labels[target] <= labels[node] }
+  }
+}
+
+spec fn Components.are_right(self, links: [List<Size>]) -> Bool {
+  are_listed(@labels, @members) and never_rise(links, @labels) and every a in 0..links.size {
+    every b in 0..links.size {
+      if @labels[a] == @labels[b] { leads(links, a, b) }
+    }
+  }
+}
