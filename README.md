@@ -121,6 +121,7 @@ test/large.stet times the bulk calls on one or two million pairs.
 - Inverting turns every pair around, as many times as a list has it. Inverting a set multimap twice gives one that's `==` to the original.
 - Composing gives each key exactly what its values lead to, and for lists, in the order above.
 - The closure and `reachable` give exactly what's reached in one or more steps, and never loop forever. Closing a closure gives one that's `==` to it.
+- `cycles` has just the values that reach themselves, each once, and two share a cycle exactly when they reach each other.
 - There's a route exactly when the starts reach the goal. It goes from a start to the goal, every step of it is a pair, and no route is shorter.
 
 ### Where the proofs stop
@@ -135,7 +136,7 @@ test/large.stet times the bulk calls on one or two million pairs.
 - Functions that keep state, and that yours is asked about each item once, in order, until it fails.
 - Which failure you get from `filter` or `group_iterator_by`.
 - That list multimaps with the same lists are `==`, whatever order their keys are in.
-- Plans and cycles, and which of several shortest routes you get.
+- Plans, the order of cycles, and which of several shortest routes you get.
 - The costs. test/growth.sh counts the work of editing, searching, planning and closing at two sizes, on fixed and drawn shapes, and fails if it grows too fast.
 
 The tests also run both kinds, the closure, plans, cycles and routes against plain models, one of which has every order.

@@ -45,8 +45,20 @@ fn Components.of(links: [List<Size>]) -> Components {
 
 // Returns the components' numbers, in the order of their first nodes.
 fn Components.in_order(self) -> List<Size> {
+  proved require are_listed(@labels, @members)
+  claim @is_order(result)
+
   var order = List<Size>()
   for node, label in @labels {
+    invariant order.all_distinct(x => x)
+    invariant every x in order {
+      x < @members.size and @members[x].size > 0 and @members[x][0] < node
+    }
+
+    invariant every x, nodes in @members {
+      if nodes.size > 0 and nodes[0] < node { order.has(x) }
+    }
+
     if @members[label][0] == node { order.push(label) }
   }
 

@@ -36,15 +36,27 @@ pub fn plan<T: Key + Copy + Owned>(
 // puts on a cycle. A cycle's values are in the order of the keys, and so are the cycles, by their
 // first values.
 pub fn cycles<T: Key + Copy + Owned>(relation: SetMultimap<T, T>) -> List<List<T>> {
+  claim every value: T {
+    (any values in result { values.has(value) }) == reaches(relation, value, value)
+  }
+
+  claim every values in result { is_part(relation, values) }
+
+  // No value is in two cycles.
+  claim every j in 0..result.size {
+    every i in 0..j {
+      every value in result[i] { not result[j].has(value) }
+    }
+  }
+
+  claim terminates
+
   // Only a key can be on a cycle, and these are all found first.
   region = Region.of(relation, relation.keys())
   components = Components.of(region.links)
-  var found = List<List<T>>()
-  for label in components.in_order() {
-    nodes = components.members[label]
-    if region.is_cycle(nodes) { found.push(region.values_at(nodes)) }
-  }
-
+  labels = components.in_order().filter(label => region.is_cycle(components.members[label]))
+  found = labels.map(label => region.values_at(components.members[label]))
+  proof cycles_are_right(relation, region, components, labels, found)
   found
 }
 
@@ -104,7 +116,22 @@ fn number_all<T: Key + Copy + Owned>(edit values: Set<T>, next: Set<T>) -> List<
   positions
 }
 
-fn Region.values_at(self, nodes: [Size]) -> List<T> { nodes.map(node => @values.key_at(node)) }
+fn Region.values_at(self, nodes: [Size]) -> List<T> {
+  claim @has_values_at(nodes, result)
+
+  nodes.map(node => @values.key_at(node))
+}
 
 // Whether the component that has these nodes is a cycle.
 fn Region.is_cycle(self, nodes: [Size]) -> Bool { nodes.size > 1 or @links[nodes[0]].has(nodes[0]) }
+
+// The claims above are written in terms of these definitions.
+
+// Whether these are, once each, a value and all those that it both reaches and is reached by.
+pub spec fn is_part<T: Key + Copy + Owned>(relation: SetMultimap<T, T>, values: [T]) -> Bool {
+  values.size > 0 and values.all_distinct(value => value) and every a in values {
+    every b: T {
+      values.has(b) == (a == b or (reaches(relation, a, b) and reaches(relation, b, a)))
+    }
+  }
+}

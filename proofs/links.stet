@@ -102,3 +102,10 @@ spec fn Components.are_right(self, links: [List<Size>]) -> Bool {
     }
   }
 }
+
+// Whether the order has each label that's in use, once.
+spec fn Components.is_order(self, order: [Size]) -> Bool {
+  order.all_distinct(label => label)
+    and (every label in order { label < @members.size and @members[label].size > 0 })
+    and every label in @labels { order.has(label) }
+}
