@@ -121,8 +121,11 @@ test/large.stet times the bulk calls on one or two million pairs.
 - Inverting turns every pair around, as many times as a list has it. Inverting a set multimap twice gives one that's `==` to the original.
 - Composing gives each key exactly what its values lead to, and for lists, in the order above.
 - The closure and `reachable` give exactly what's reached in one or more steps, and never loop forever. Closing a closure gives one that's `==` to it.
+- A plan has the starts and all that they reach, each exactly once, and nothing else. Two values share a part exactly when they reach each other, and a part is a cycle exactly when its values reach themselves.
+- Every pair between a plan's values is within one part, or leads to a later stage. Each part after the first stage has a pair that leads to it from the stage just before, and no stage or part is empty.
 - `cycles` has just the values that reach themselves, each once, and two share a cycle exactly when they reach each other.
 - There's a route exactly when the starts reach the goal. It goes from a start to the goal, every step of it is a pair, and no route is shorter.
+- `plan`, `cycles` and `shortest_route` never loop forever.
 
 ### Where the proofs stop
 - They're checked for sample types: Int, for some calls Text, and F64 for ties in a sort. To have one proved for your own types, put a claim on your function that makes the call.
@@ -136,7 +139,7 @@ test/large.stet times the bulk calls on one or two million pairs.
 - Functions that keep state, and that yours is asked about each item once, in order, until it fails.
 - Which failure you get from `filter` or `group_iterator_by`.
 - That list multimaps with the same lists are `==`, whatever order their keys are in.
-- Plans, the order of cycles, and which of several shortest routes you get.
+- The order of a stage's parts, of the cycles and of the values in each, and which of several shortest routes you get.
 - The costs. test/growth.sh counts the work of editing, searching, planning and closing at two sizes, on fixed and drawn shapes, and fails if it grows too fast.
 
 The tests also run both kinds, the closure, plans, cycles and routes against plain models, one of which has every order.

@@ -68,10 +68,33 @@ fn Components.in_order(self) -> List<Size> {
 // Returns a depth for each component. That's one more than the greatest of the others that link to
 // it, or 0 if there are none.
 fn Components.depths(self, links: [List<Size>]) -> List<Size> {
+  proved require are_listed(@labels, @members) and never_rise(links, @labels)
+  claim depths_are_right(links, @labels, result) and result.size == @members.size
+
   var depths = List<Size>.filled(@members.size, 0)
   for label, nodes in reverse @members {
-    for node in nodes {
-      for target in links[node] {
+    invariant depths.size == @members.size and are_tight(links, @labels, depths, label)
+    invariant every node, own in @labels {
+      own < label or is_before_all(@labels, depths, node, links[node])
+    }
+
+    for done, node in nodes {
+      invariant depths.size == @members.size and are_tight(links, @labels, depths, label)
+      invariant every x, own in @labels {
+        own <= label or is_before_all(@labels, depths, x, links[x])
+      }
+
+      invariant every x in nodes[..done] { is_before_all(@labels, depths, x, links[x]) }
+
+      for at, target in links[node] {
+        invariant depths.size == @members.size and are_tight(links, @labels, depths, label)
+        invariant every x, own in @labels {
+          own <= label or is_before_all(@labels, depths, x, links[x])
+        }
+
+        invariant every x in nodes[..done] { is_before_all(@labels, depths, x, links[x]) }
+        invariant is_before_all(@labels, depths, node, links[node][..at])
+
         next = @labels[target]
         if next != label { depths[next] = max(depths[next], depths[label] + 1) }
       }
@@ -79,6 +102,22 @@ fn Components.depths(self, links: [List<Size>]) -> List<Size> {
   }
 
   depths
+}
+
+// Returns the labels of each depth, keeping their order.
+fn by_depth(order: [Size], depths: [Size]) -> List<List<Size>> {
+  proved require order.all_distinct(label => label) and order.all(label => label < depths.size)
+  claim is_layout(order, depths, result)
+
+  var layout = List<List<Size>>()
+  for at, label in order {
+    invariant is_layout(order[..at], depths, layout)
+
+    layout.grow_to(depths[label] + 1, [])
+    layout[depths[label]].push(label)
+  }
+
+  layout
 }
 
 // A depth-first walk that finds components by the path-based method. It keeps its own stacks, so a

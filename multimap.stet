@@ -23,3 +23,4 @@ part proofs/route
 part proofs/links
 part proofs/walk
 part proofs/plan
+part proofs/stages

@@ -16,19 +16,24 @@ pub fn plan<T: Key + Copy + Owned>(
   relation: SetMultimap<T, T>,
   starts: [T],
 ) -> List<List<Part<T>>> {
+  claim every value: T {
+    is_planned(result, value) == (starts.has(value) or any_reaches(relation, starts, value))
+  }
+
+  claim has_no_value_twice(result)
+  claim has_right_parts(relation, result)
+  claim waits_for_causes(relation, result)
+  claim waits_no_longer(relation, result)
+  claim every stage in result { stage.size > 0 }
+  claim terminates
+
   region = Region.of(relation, starts)
   components = Components.of(region.links)
   depths = components.depths(region.links)
-  var stages = List<List<Part<T>>>()
-  for label in components.in_order() {
-    nodes = components.members[label]
-    stages.grow_to(depths[label] + 1, [])
-    stages[depths[label]].push(Part {
-      values: region.values_at(nodes),
-      is_cycle: region.is_cycle(nodes),
-    })
-  }
-
+  order = components.in_order()
+  layout = by_depth(order, depths)
+  stages = layout.map(labels => labels.map(label => region.part_at(components.members[label])))
+  proof plan_is_right(relation, region, components, depths, order, layout, stages)
   stages
 }
 
@@ -122,6 +127,10 @@ fn Region.values_at(self, nodes: [Size]) -> List<T> {
   nodes.map(node => @values.key_at(node))
 }
 
+fn Region.part_at(self, nodes: [Size]) -> Part<T> {
+  Part { values: @values_at(nodes), is_cycle: @is_cycle(nodes) }
+}
+
 // Whether the component that has these nodes is a cycle.
 fn Region.is_cycle(self, nodes: [Size]) -> Bool { nodes.size > 1 or @links[nodes[0]].has(nodes[0]) }
 
@@ -132,6 +141,80 @@ pub spec fn is_part<T: Key + Copy + Owned>(relation: SetMultimap<T, T>, values: 
   values.size > 0 and values.all_distinct(value => value) and every a in values {
     every b: T {
       values.has(b) == (a == b or (reaches(relation, a, b) and reaches(relation, b, a)))
+    }
+  }
+}
+
+pub spec fn is_planned<T: Key + Copy + Owned>(stages: [List<Part<T>>], value: T) -> Bool {
+  any stage in stages {
+    any job in stage { job.values.has(value) }
+  }
+}
+
+// This is about different parts, since `is_part` covers the values of one.
+pub spec fn has_no_value_twice<T: Key + Copy + Owned>(stages: [List<Part<T>>]) -> Bool {
+  every stage, jobs in stages {
+    every place, job in jobs {
+      every value in job.values {
+        every other_stage, others in stages {
+          every other_place, other in others {
+            if other.values.has(value) { other_stage == stage and other_place == place }
+          }
+        }
+      }
+    }
+  }
+}
+
+pub spec fn has_right_parts<T: Key + Copy + Owned>(
+  relation: SetMultimap<T, T>,
+  stages: [List<Part<T>>],
+) -> Bool {
+  every stage in stages {
+    every job in stage {
+      is_part(relation, job.values)
+        and every value in job.values { job.is_cycle == reaches(relation, value, value) }
+    }
+  }
+}
+
+// Whether a value of one part is paired with a value of the other.
+pub spec fn affects<T: Key + Copy + Owned>(
+  relation: SetMultimap<T, T>,
+  cause: Part<T>,
+  effect: Part<T>,
+) -> Bool {
+  any key in cause.values {
+    any value in effect.values { relation.has(key, value) }
+  }
+}
+
+// Whether each pair is either within one part, or leads to a later stage.
+pub spec fn waits_for_causes<T: Key + Copy + Owned>(
+  relation: SetMultimap<T, T>,
+  stages: [List<Part<T>>],
+) -> Bool {
+  every stage, causes in stages {
+    every place, cause in causes {
+      every other_stage, effects in stages {
+        every other_place, effect in effects {
+          if affects(relation, cause, effect) {
+            stage < other_stage or (stage == other_stage and place == other_place)
+          }
+        }
+      }
+    }
+  }
+}
+
+// Whether each part after the first stage has a cause in the stage just before its own.
+pub spec fn waits_no_longer<T: Key + Copy + Owned>(
+  relation: SetMultimap<T, T>,
+  stages: [List<Part<T>>],
+) -> Bool {
+  every stage in 1..stages.size {
+    every effect in stages[stage] {
+      any cause in stages[stage - 1] { affects(relation, cause, effect) }
     }
   }
 }

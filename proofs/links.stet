@@ -109,3 +109,44 @@ spec fn Components.is_order(self, order: [Size]) -> Bool {
     and (every label in order { label < @members.size and @members[label].size > 0 })
     and every label in @labels { order.has(label) }
 }
+
+// Whether each of these targets is in the node's own component, or in a deeper one.
+spec fn is_before_all(labels: [Size], depths: [Size], node: Int, targets: [Size]) -> Bool {
+  every target in targets {
+    labels.get(node) is some(own)
+      and labels.get(target) is some(next)
+      and own < depths.size
+      and next < depths.size
+      and (own == next or depths[own] < depths[next])
+  }
+}
+
+// Whether each depth but 0 is one more than that of a component, from `first` up, that links to it.
+spec fn are_tight(links: [List<Size>], labels: [Size], depths: [Size], first: Int) -> Bool {
+  labels.size == links.size and every label, depth in depths {
+    depth == 0 or any node, own in labels {
+      first <= own < depths.size
+        and depths[own] + 1 == depth
+        and any target in links[node] { labels.get(target) == label }
+    }
+  }
+}
+
+spec fn depths_are_right(links: [List<Size>], labels: [Size], depths: [Size]) -> Bool {
+  are_tight(links, labels, depths, 0)
+    and every node, targets in links { is_before_all(labels, depths, node, targets) }
+}
+
+// Whether each of the labels is listed once, at its depth, and the last depth is in use.
+spec fn is_layout(order: [Size], depths: [Size], layout: [List<Size>]) -> Bool {
+  (every label in order {
+    label < depths.size and depths[label] < layout.size and layout[depths[label]].has(label)
+  })
+    and (every depth, labels in layout {
+      every label in labels {
+        order.has(label) and label < depths.size and depths[label] == depth
+      }
+    })
+    and (every labels in layout { labels.all_distinct(label => label) })
+    and (layout.size == 0 or layout[layout.size - 1].size > 0)
+}

@@ -1,4 +1,4 @@
-// Why a plan and the cycles are right, given that the components of the numbered links are.
+// Why the parts and the cycles are right, given that the components of the numbered links are.
 
 part of multimap
 
@@ -33,6 +33,10 @@ spec fn Region.mirrors(self, relation: SetMultimap<T, T>) -> Bool {
 spec fn Region.has_values_at(self, nodes: [Size], values: [T]) -> Bool {
   values.size == nodes.size
     and every at, node in nodes { node < @values.size and values[at] == @values.key_at(node) }
+}
+
+spec fn Region.has_cycle_at(self, nodes: [Size]) -> Bool {
+  nodes.size > 1 or (nodes.size == 1 and nodes[0] < @links.size and @links[nodes[0]].has(nodes[0]))
 }
 
 proof fn leading_is_reaching<T: Key + Copy + Owned>(
@@ -234,7 +238,7 @@ proof fn cycle_is_noticed<T: Key + Copy + Owned>(
 
   spec nodes = components.members[components.labels[node]]
   spec value = region.values.key_at(node)
-  claim region.is_cycle(nodes) == reaches(relation, value, value)
+  claim region.has_cycle_at(nodes) == reaches(relation, value, value)
 
   values = picked(region.values, nodes)
   component_is_part(relation, region, components, components.labels[node], values)
@@ -260,7 +264,7 @@ proof fn cycles_are_right<T: Key + Copy + Owned>(
   }
 
   require every label in components.labels {
-    labels.has(label) == region.is_cycle(components.members[label])
+    labels.has(label) == region.has_cycle_at(components.members[label])
   }
 
   claim every value: T {
