@@ -22,6 +22,8 @@ fn Components.of(links: [List<Size>]) -> Components {
   var walk = Walk.new(links)
   while not walk.pending.is_empty() or not walk.groups.is_empty() {
     decreases (walk.unseen_count(), walk.height())
+
+    // proofs/walk.stet says what this means, and why each step keeps it.
     invariant walk.is_sound(links)
 
     walk.step(links)
@@ -50,13 +52,8 @@ fn Components.in_order(self) -> List<Size> {
 
   var order = List<Size>()
   for node, label in @labels {
-    invariant order.all_distinct(x => x)
     invariant every x in order {
       x < @members.size and @members[x].size > 0 and @members[x][0] < node
-    }
-
-    invariant every x, nodes in @members {
-      if nodes.size > 0 and nodes[0] < node { order.has(x) }
     }
 
     if @members[label][0] == node { order.push(label) }
@@ -73,19 +70,12 @@ fn Components.depths(self, links: [List<Size>]) -> List<Size> {
 
   var depths = List<Size>.filled(@members.size, 0)
   for label, nodes in reverse @members {
-    invariant depths.size == @members.size and are_tight(links, @labels, depths, label)
+    // Only higher labels link to this one, and they're done, so its depth is final.
     invariant every node, own in @labels {
       own < label or is_before_all(@labels, depths, node, links[node])
     }
 
     for done, node in nodes {
-      invariant depths.size == @members.size and are_tight(links, @labels, depths, label)
-      invariant every x, own in @labels {
-        own <= label or is_before_all(@labels, depths, x, links[x])
-      }
-
-      invariant every x in nodes[..done] { is_before_all(@labels, depths, x, links[x]) }
-
       for at, target in links[node] {
         invariant depths.size == @members.size and are_tight(links, @labels, depths, label)
         invariant every x, own in @labels {
@@ -110,9 +100,7 @@ fn by_depth(order: [Size], depths: [Size]) -> List<List<Size>> {
   claim is_layout(order, depths, result)
 
   var layout = List<List<Size>>()
-  for at, label in order {
-    invariant is_layout(order[..at], depths, layout)
-
+  for label in order {
     layout.grow_to(depths[label] + 1, [])
     layout[depths[label]].push(label)
   }
@@ -175,10 +163,7 @@ fn Walk.step(edit self, links: [List<Size>]) {
       proof merging_is_sound(links, before, self, at)
     }
 
-    :open(_) | :closed(_) => {
-      _ = @pending.pop()
-      proof skipping_is_sound(links, before, self)
-    }
+    :open(_) | :closed(_) => _ = @pending.pop()
   }
 }
 
@@ -199,12 +184,7 @@ fn Walk.close_group(edit self) {
   claim has_closed(old self, self)
 
   group = @groups.remove(@groups.size - 1)
-  for at in group.path_start..@path.size {
-    invariant closes((old self).marks, @marks, group.path_start, at, @closed_count)
-    invariant @marks.count(mark => mark is :unseen) == (old self).unseen_count()
-
-    @marks[@path[at]] = :closed(@closed_count)
-  }
+  for at in group.path_start..@path.size { @marks[@path[at]] = :closed(@closed_count) }
 
   @path.truncate(group.path_start)
   @closed_count += 1

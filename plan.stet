@@ -100,11 +100,6 @@ fn number_all<T: Key + Copy + Owned>(edit values: Set<T>, next: Set<T>) -> List<
 
   var positions = List<Size>()
   for value in next {
-    invariant every x: T {
-      values.has(x) == ((old values).has(x) or (next.has(x) and not _rest.has(x)))
-    }
-
-    invariant (old values).keys().is_prefix_of(values.keys())
     invariant every at in positions { at < values.size and next.has(values.key_at(at)) }
     invariant every x in next {
       _rest.has(x) or any at in positions { values.key_at(at) == x }

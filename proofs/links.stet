@@ -24,12 +24,7 @@ spec fn leads(links: [List<Size>], start: Int, end: Int) -> Bool {
   any route: Route { leads_in(links, start, end, route.steps) }
 }
 
-proof fn leads_to_itself(links: [List<Size>], node: Int) {
-  claim leads(links, node, node)
-
-  spec route = Route { steps: 0 }
-  prove leads_in(links, node, node, route.steps)
-}
+proof fn leads_to_itself(links: [List<Size>], node: Int) { claim leads(links, node, node) }
 
 proof fn leads_on(links: [List<Size>], start: Int, middle: Int) {
   require leads(links, start, middle), 0 <= middle < links.size

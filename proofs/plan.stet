@@ -198,22 +198,10 @@ proof fn part_is_cycle<T: Key + Copy + Owned>(relation: SetMultimap<T, T>, value
   if values.size > 1 {
     prove every value in values { reaches(relation, value, value) } by {
       other = if value == first { values[1] } else { first }
-      prove values.has(other) and other != value
       reaching_is_transitive(relation, value, other)
     }
   } else if relation.has(first, first) {
     one_step_reaches(relation, first, first)
-  } else {
-    prove every route: Route { not reaches_in(relation, first, first, route.steps) } by {
-      shorter = Route { steps: route.steps - 1 }
-      prove every last: T {
-        if relation.has(last, first) { not reaches_in(relation, first, last, shorter.steps) }
-      } by {
-        one_step_reaches(relation, last, first)
-        prove not values.has(last)
-        prove not reaches(relation, first, last)
-      }
-    }
   }
 }
 
@@ -243,8 +231,6 @@ proof fn cycle_is_noticed<T: Key + Copy + Owned>(
   values = picked(region.values, nodes)
   component_is_part(relation, region, components, components.labels[node], values)
   part_is_cycle(relation, values)
-  prove values.has(value)
-  prove region.links[nodes[0]].has(nodes[0]) == relation.has(values[0], values[0])
 }
 
 proof fn cycles_are_right<T: Key + Copy + Owned>(

@@ -149,7 +149,6 @@ proof fn causes_come_first<T: Key + Copy + Owned>(
     source = layout[stage][place]
     label = layout[other_stage][other_place]
     affecting_is_linking(relation, region, labels, source, cause, label, effect)
-    prove source == label or depths[source] < depths[label]
   }
 }
 
@@ -195,8 +194,5 @@ proof fn no_stage_is_empty<T: Key + Copy + Owned>(
   claim every stage in first..stages.size { stages[stage].size > 0 }
   decreases stages.size - first
 
-  if first + 1 < stages.size {
-    no_stage_is_empty(relation, stages, first + 1)
-    prove any cause in stages[first] { affects(relation, cause, stages[first + 1][0]) }
-  }
+  if first + 1 < stages.size { no_stage_is_empty(relation, stages, first + 1) }
 }

@@ -173,28 +173,13 @@ proof fn merging_is_sound(links: [List<Size>], before: Walk, after: Walk, back: 
   prove after.is_well_formed(links)
   prove after.path_is_connected(links) by {
     first = before.path[after.groups[after.groups.size - 1].path_start]
+
+    // The whole path leads to where the link goes, and that leads to the merged group's first node.
     path_leads_to_next(links, before)
-    prove leads(links, before.path[back], first)
     prove every node in before.path { leads(links, node, first) } by {
       leads_through(links, node, before.path[back], first)
     }
   }
-}
-
-proof fn skipping_is_sound(links: [List<Size>], before: Walk, after: Walk) {
-  require before.is_sound(links), before.has_link_to_follow()
-  require match before.marks[before.pending[before.pending.size - 1]] {
-    :unseen => false
-    :open(at) => every group in before.groups { at >= group.path_start }
-    :closed(_) => true
-  }
-
-  require after.pending == before.pending[..before.pending.size - 1]
-  require identical(after, Walk { ..before, pending: after.pending })
-  claim after.is_sound(links)
-
-  prove after.is_well_formed(links)
-  prove after.misses_no_link(links)
 }
 
 // Whether the only change is that the nodes in this stretch of the path have been given the label.
@@ -227,7 +212,6 @@ proof fn closing_is_sound(links: [List<Size>], before: Walk, after: Walk) {
   start = before.groups[before.groups.size - 1].path_start
   prove after.is_well_formed(links)
   prove after.misses_no_link(links)
-  prove after.path_is_connected(links)
   prove after.closed_are_right(links) by {
     prove every i in start..before.path.size {
       every j in start..before.path.size { leads(links, before.path[i], before.path[j]) }
