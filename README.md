@@ -100,7 +100,7 @@ To group a Set or a range, make a list of it first: `group_by(set.keys(), key_of
 
 ## Cost
 - Looking up, adding and removing take constant time on average, except that a list's `has` and `remove` take time in proportion to the key's values. To remove many of those, use `retain`.
-- `reachable`, `plan` and `shortest_route` take time and memory in proportion to their starts and the pairs on the way, and `cycles` in proportion to the whole relation. On a chain or a cycle of a million values, each takes under half a second.
+- `reachable`, `plan` and `shortest_route` take time and memory in proportion to their starts and the pairs on the way, and `cycles` in proportion to the whole relation. On a chain or a cycle of a million values, each takes under a second.
 - Composing takes a step for each route through the two, even where a set keeps just one pair for many routes. A relation that has every pair on 1,000 values takes about 4 s to compose with itself.
 - A closure over n values can have n² pairs, and at worst takes time in proportion to n times the relation's size. Three layers of 2,000 values, where each has the whole of the next layer, take about 40 s.
 - Most closures are far faster, because they reuse finished searches. Closing 2,000 values that all reach each other takes under half a second, however they're linked.
