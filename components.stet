@@ -83,6 +83,8 @@ fn Components.depths(self, links: [List<Size>]) -> List<Size> {
         }
 
         invariant every x in nodes[..done] { is_before_all(@labels, depths, x, links[x]) }
+
+        // The links so far stay in this component or lead to a deeper one.
         invariant is_before_all(@labels, depths, node, links[node][..at])
 
         next = @labels[target]
