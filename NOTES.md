@@ -1,7 +1,7 @@
 # Notes
 
 ## Open questions about the spec
-None.
+- Is it right that a limit never puts a part beside one that it affects? The ticket "Limit the size of a stage" moves a stage's extra parts into the next, which can break rule 9. For `core>net core>log core>docs docs>server` and a limit of 2, it gives `core | net, log | docs, server`, so server would be built alongside docs. The ticket doesn't name rule 9, so the rule is kept: a stage also ends just before a part that one of its own parts affects, which gives `core | net, log | docs | server`. Wherever the ticket's plan keeps rule 9, that's the plan you get.
 
 ## Rules that must always hold
 1. A key is there exactly when it has a value. Removing or filtering out its last value removes the key.
@@ -12,8 +12,11 @@ None.
 6. Composing pairs a key with exactly what its values lead to in the second multimap.
 7. The closure pairs a key with exactly what it reaches in one or more steps, even through cycles, and closing it again changes nothing.
 8. A plan has the starts and all that they reach, each exactly once, and nothing else.
-9. For every pair between a plan's values, either both are in one part or the key's stage is strictly earlier. Two values share a part only if they reach each other.
+9. For every pair between a plan's values, either both are in one part or the key's stage is strictly earlier. Two values share a part only if they reach each other. This and rule 8 hold with a limit too.
 10. There's a route exactly when the starts reach the goal, every step of it is a pair, and no route is shorter.
+11. With a limit, no stage has more parts than that, and none is empty. A limit below 1 is refused.
+12. Read from first stage to last, a plan has the same parts in the same order, with or without a limit.
+13. A limit that every stage already meets changes nothing.
 
 ## Other rules
 - Grouping and `filter` ask about each item once, in order, and stop at the first failure. An iterator isn't read any further.
