@@ -17,6 +17,7 @@ part closure
 part route
 part components
 part plan
+part limit
 part proofs/lemmas
 part proofs/order
 part proofs/route
