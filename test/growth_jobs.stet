@@ -1,7 +1,8 @@
 // Jobs whose work should be in proportion to n, which growth.sh checks. Each returns whether its
 // result had the right size. One that takes a seed draws its shape from that, and is run with many.
 import multimap {
-  ListMultimap, SetMultimap, cycles, plan, reachable, shortest_route, transitive_closure,
+  ListMultimap, SetMultimap, cycles, plan, plan_with_limit, reachable, shortest_route,
+  transitive_closure,
 }
 import random
 
@@ -122,6 +123,27 @@ pub fn plan_growing_cycle(n: Size) -> Bool {
   var relation = SetMultimap<Int, Int>.new()
   for at in 0..n { relation.add_all(at, Set.of([0, at + 1, at / 2])) }
   plan(relation, [0]).map(stage => stage[0].values.size) == [n, 1]
+}
+
+// One wide stage is followed by many narrow ones, so a small limit moves many parts a long way.
+pub fn limit_star_with_tail(n: Size) -> Bool {
+  var relation = SetMultimap.of_pairs(List.filled_by(n, at => (0, at + 1)))
+  for at in n..2 * n { relation.add(at, at + 1) }
+  [1, 8, n - 1].all(
+    limit => plan_with_limit(relation, [0], limit).size == 1 + n.ceil_div(limit) + n
+  )
+}
+
+// A small plan pays for neither the rest of the relation nor a large limit.
+pub fn limit_from_each_key(n: Size) -> Bool {
+  relation = SetMultimap.of_pairs(separate_pairs(n))
+  relation.keys().all(key => plan_with_limit(relation, [key], n).size == 2)
+}
+
+// Each part of a wide stage affects a value of its own.
+pub fn limit_wide_stages(n: Size) -> Bool {
+  relation = SetMultimap.of_pairs(separate_pairs(n))
+  plan_with_limit(relation, relation.keys(), n - 1).size == 3
 }
 
 pub fn fill_and_empty_one_key(n: Size) -> Bool {

@@ -1,13 +1,14 @@
 // Times the package on large inputs of several shapes, and checks the size of each result.
 import multimap {
-  ListMultimap, Part, SetMultimap, cycles, plan, reachable, shortest_route, transitive_closure,
+  ListMultimap, Part, SetMultimap, cycles, plan, plan_with_limit, reachable, shortest_route,
+  transitive_closure,
 }
 
 const pair_count = 2_000_000
 const node_count = 2_000
 
 // Runs one job, which returns the size of what it made.
-fn time(name: Str, expected_size: Int, job: fn() -> Int) {
+fn time<E>(name: Str, expected_size: Int, job: fn() -> Int fails E) {
   start = Clock.monotonic()
   size = job()
   if size != expected_size { panic("{name} gave {size}, and not {expected_size}") }
@@ -69,6 +70,22 @@ fn time_plans() {
   time("route around a ring", 1_000_002, () => shortest_route(chain, [5], 5)?.size else 0)
 }
 
+fn time_limits() {
+  var star = SetMultimap.of_pairs(List.filled_by(1_000_000, n => (0, n + 1)))
+  last_eight = List.filled_by(8, n => Part { values: [999_993 + n], is_cycle: false })
+  time("plan a star, 8 at a time", 1, () => {
+    stages = plan_with_limit(star, [0], 8)
+    Int(stages.size == 125_001 and stages.last() == last_eight)
+  })
+
+  time("plan a star, 1 at a time", 1_000_001, () => plan_with_limit(star, [0], 1).size)
+  time("plan a star with a huge limit", 2, () => plan_with_limit(star, [0], 1_000_000_000).size)
+
+  // The one part that's moved holds back every stage of a long tail.
+  for n in 1_000_000..2_000_000 { star.add(n, n + 1) }
+  time("plan a star with a tail", 1_000_003, () => plan_with_limit(star, [0], 999_999).size)
+}
+
 fn main() {
   numbers = List.filled_by(pair_count, n => n)
   lists = ListMultimap.group_by(numbers, n => n % 1000)
@@ -99,4 +116,5 @@ fn main() {
 
   time_closures()
   time_plans()
+  time_limits()
 }
