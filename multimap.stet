@@ -25,3 +25,4 @@ part proofs/links
 part proofs/walk
 part proofs/plan
 part proofs/stages
+part proofs/limit
