@@ -57,6 +57,32 @@ fn main() {
 - A part is in the stage just after the latest other part of the plan that reaches it, or else in the first. So a start can be in a later stage, and values outside the plan hold nothing back.
 - To plan a full build, give every key as a start: `multimap.plan(affects, affects.keys())`.
 
+### Limiting a stage
+If you have only so many workers, give `plan_with_limit` the most parts that a stage may have.
+
+```stet
+import local/multimap { SetMultimap }
+
+fn main() {
+  affects = SetMultimap<Text, Text>.of_pairs([
+    ("core", "net"),
+    ("core", "log"),
+    ("core", "docs"),
+    ("net", "server"),
+    ("log", "server"),
+  ])
+
+  // Prints "core", then "net, log", and then "docs, server".
+  for stage in multimap.plan_with_limit(affects, ["core"], 2) {
+    Console.print(stage.map(job => job.values.join("+")).join(", "))
+  }
+}
+```
+
+- You get the same parts in the same order as from `plan`. Those that don't fit in a stage move to the front of the next, and what's left after the last makes new stages. A cycle counts as one part.
+- A part never shares a stage with one that affects it. The stage ends before that part, even if there's room. So if docs affected server too, the plan above would end with "docs", and then "server".
+- A limit below 1 fails with `LimitTooSmall`, even with no starts.
+
 ## Calls
 A key can be of any type that a Map's key can, as long as it holds no borrow, so use Text and not Str. A set's values have to be usable as keys too. A list's can be anything, though some calls have to copy or compare them, or use them as keys. Only sorting needs `<`.
 
@@ -82,6 +108,7 @@ A key can be of any type that a Map's key can, as long as it holds no borrow, so
 | `multimap.transitive_closure(relation)` | Pairs each key with all that it reaches in one or more steps. |
 | `multimap.reachable(relation, starts)` | Returns what just these keys reach, without building the closure. |
 | `multimap.plan(relation, starts)` | Puts the starts and all that they reach in stages, as above. |
+| `multimap.plan_with_limit(relation, starts, limit)` | Does the same, with at most `limit` parts in a stage. |
 | `multimap.cycles(relation)` | Returns the values of every part of the whole relation that's a cycle. |
 | `multimap.shortest_route(relation, starts, goal)` | Returns a shortest route from a start to the goal, with both ends, or none. It has at least one step, even if the goal is a start. |
 
@@ -101,6 +128,7 @@ To group a Set or a range, make a list of it first: `group_by(set.keys(), key_of
 ## Cost
 - Looking up, adding and removing take constant time on average, except that a list's `has` and `remove` take time in proportion to the key's values. To remove many of those, use `retain`.
 - `reachable`, `plan` and `shortest_route` take time and memory in proportion to their starts and the pairs on the way, and `cycles` in proportion to the whole relation. On a chain or a cycle of a million values, each takes under a second.
+- `plan_with_limit` grows as `plan` does, whatever the limit. Cutting up a stage of a million parts takes about a second or less.
 - Composing takes a step for each route through the two, even where a set keeps just one pair for many routes. A relation that has every pair on 1,000 values takes about 4 s to compose with itself.
 - A closure over n values can have n² pairs, and at worst takes time in proportion to n times the relation's size. Three layers of 2,000 values, where each has the whole of the next layer, take about 40 s.
 - Most closures are far faster, because they reuse finished searches. Closing 2,000 values that all reach each other takes under half a second, however they're linked.
@@ -122,10 +150,11 @@ test/large.stet times the bulk calls on one or two million pairs.
 - Composing gives each key exactly what its values lead to, and for lists, in the order above.
 - The closure and `reachable` give exactly what's reached in one or more steps, and never loop forever. Closing a closure gives one that's `==` to it.
 - A plan has the starts and all that they reach, each exactly once, and nothing else. Two values share a part exactly when they reach each other, and a part is a cycle exactly when its values reach themselves.
-- Every pair between a plan's values is within one part, or leads to a later stage. Each part after the first stage has a pair that leads to it from the stage just before, and no stage or part is empty.
+- Every pair between a plan's values is within one part, or leads to a later stage. No stage or part is empty. Without a limit, each part after the first stage has a pair that leads to it from the stage just before.
+- `plan_with_limit` fails exactly when the limit is below 1. Otherwise it has `plan`'s parts in the same order, and no stage has more than the limit. Each stage but the last is either full or affects the first part of the next. A limit that every stage of `plan` meets changes nothing.
 - `cycles` has just the values that reach themselves, each once, and two share a cycle exactly when they reach each other.
 - There's a route exactly when the starts reach the goal. It goes from a start to the goal, every step of it is a pair, and no route is shorter.
-- `plan`, `cycles` and `shortest_route` never loop forever.
+- `plan`, `plan_with_limit`, `cycles` and `shortest_route` never loop forever.
 
 ### Where the proofs stop
 - They're checked for sample types: Int, for some calls Text, and F64 for ties in a sort. To have one proved for your own types, put a claim on your function that makes the call.
@@ -142,4 +171,4 @@ test/large.stet times the bulk calls on one or two million pairs.
 - The order of a stage's parts, of the cycles and of the values in each, and which of several shortest routes you get.
 - The costs. test/growth.sh counts the work of editing, searching, planning and closing at two sizes, on fixed and drawn shapes, and fails if it grows too fast.
 
-The tests also run both kinds, the closure, plans, cycles and routes against plain models, one of which has every order.
+The tests also run both kinds, the closure, plans with and without a limit, cycles and routes against plain models, one of which has every order.

@@ -63,6 +63,9 @@ fn show_plan() {
   Console.print("A full build:")
   print_stages(multimap.plan(affects, affects.keys()))
   for cycle in multimap.cycles(affects) { Console.print("Cycle: {cycle.join(", ")}") }
+
+  Console.print("After a change to config, with one worker:")
+  print_stages(multimap.plan_with_limit(affects, ["config"], 1))
 }
 
 fn print_stages(stages: [List<Part<Text>>]) {

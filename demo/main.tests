@@ -2,7 +2,7 @@ import system { FakeLog, FakeStdout }
 
 test "the demo prints the headers, what each change rebuilds, and in what order" {
   var stdout = FakeStdout.new()
-  with Console = edit stdout, Log = FakeLog.new() { main() }
+  with Console = edit stdout, Log = FakeLog.new() { expect main() == 0 }
   expect stdout.out.utf8_lossy().lines() == [
     "set-cookie: theme=dark",
     "set-cookie: lang=en",
@@ -21,5 +21,10 @@ test "the demo prints the headers, what each change rebuilds, and in what order"
     "  2. net + http (a cycle), log",
     "  3. server",
     "Cycle: net, http",
+    "After a change to config, with one worker:",
+    "  1. config",
+    "  2. net + http (a cycle)",
+    "  3. log",
+    "  4. server",
   ]
 }
