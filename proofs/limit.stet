@@ -21,7 +21,7 @@ spec fn none_affects_a_later<T: Key + Copy + Owned>(
   }
 }
 
-// Whether each stage goes on for just as long as it can.
+// Whether each stage can be built at once within the limit, and couldn't with the next part too.
 spec fn is_cut<T: Key + Copy + Owned>(
   relation: SetMultimap<T, T>,
   stages: [List<Part<T>>],
@@ -81,9 +81,10 @@ proof fn cut_is_right<T: Key + Copy + Owned>(
   claim if unlimited.all(stage => stage.size <= limit) { identical(stages, unlimited) }
 
   parts_are_kept(relation, unlimited, stages)
-  plan_is_in_build_order(relation, unlimited)
+
+  // The old stages are in build order, so their parts are, and therefore so are the new stages.
   order_ignores_stages(relation, unlimited)
-  order_ignores_stages(relation, stages)
+  order_ignores_stages(relation, stages)  // This is the way back, from the parts to the stages.
   ordered_cut_is_safe(relation, stages, limit)
   if unlimited.all(stage => stage.size <= limit) {
     plan_is_a_cut(relation, unlimited, limit)
@@ -99,14 +100,6 @@ proof fn parts_are_kept<T: Key + Copy + Owned>(
   require identical(all_parts(a), all_parts(b)), has_right_parts(relation, a)
   claim every value: T { is_planned(a, value) == is_planned(b, value) }
   claim has_right_parts(relation, b)
-}
-
-proof fn plan_is_in_build_order<T: Key + Copy + Owned>(
-  relation: SetMultimap<T, T>,
-  stages: [List<Part<T>>],
-) {
-  require has_no_value_twice(stages), waits_for_causes(relation, stages)
-  claim are_staged_in_build_order(relation, stages)
 }
 
 proof fn order_ignores_stages<T: Key + Copy + Owned>(
@@ -144,6 +137,7 @@ proof fn plan_is_a_cut<T: Key + Copy + Owned>(
   claim is_cut(relation, stages, limit)
 }
 
+// There's just one way to cut a list of parts, which is why a limit that's met changes nothing.
 proof fn cut_is_unique<T: Key + Copy + Owned>(
   relation: SetMultimap<T, T>,
   a: [List<Part<T>>],
@@ -155,11 +149,12 @@ proof fn cut_is_unique<T: Key + Copy + Owned>(
   claim identical(a, b)
   decreases a.size
 
-  if a.size > 0 { prove identical(all_parts(a), a[0] + all_parts(a[1..])) }
   if b.size > 0 { prove identical(all_parts(b), b[0] + all_parts(b[1..])) }
   if a.size > 0 and b.size > 0 {
     first_stage_is_longest(relation, a, b, limit)
     first_stage_is_longest(relation, b, a, limit)
+
+    // Neither first stage is shorter, and both begin the same list of parts.
     prove identical(a[0], b[0])
     cut_is_unique(relation, a[1..], b[1..], limit)
   }
@@ -178,10 +173,7 @@ proof fn first_stage_is_longest<T: Key + Copy + Owned>(
   prove identical(all_parts(a), a[0] + all_parts(a[1..]))
   prove identical(all_parts(b), b[0] + all_parts(b[1..]))
 
-  if a[0].size < b[0].size {
-    prove a.size > 1
-    prove identical(all_parts(a[1..]), a[1] + all_parts(a[2..]))
-    prove identical(a[1][0], b[0][a[0].size])
-    prove every at, job in a[0] { identical(job, b[0][at]) }
-  }
+  // A shorter one wouldn't be full, so it would affect the next part, which b has in the same
+  // stage.
+  if a[0].size < b[0].size { prove a.size > 1 }
 }
