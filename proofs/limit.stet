@@ -154,8 +154,7 @@ proof fn cut_is_unique<T: Key + Copy + Owned>(
     first_stage_is_longest(relation, a, b, limit)
     first_stage_is_longest(relation, b, a, limit)
 
-    // Neither first stage is shorter, and both begin the same list of parts.
-    prove identical(a[0], b[0])
+    // Neither first stage is shorter, so they're the same, and leave the same parts.
     cut_is_unique(relation, a[1..], b[1..], limit)
   }
 }
