@@ -140,26 +140,28 @@ test/large.stet times the bulk calls on one or two million pairs.
 - `get`, `has`, `has_key`, `is_empty`, `keys`, `key_count` and `pairs` agree with what `groups` holds.
 - Adding, removing, replacing and filtering change just the pairs that they should, and a list's other values keep their order.
 - When you add, remove or replace, a new key goes last, the last key fills a removed key's place, and no other key moves. `retain` keeps the keys' order.
-- A set's `add` and `remove` order a key's values in that way too, `replace` keeps the order that it's given, and `add_all` moves no value that was there. None of them reorders another key's values.
+- In a set, `add` puts a new value last, and `remove` fills the gap with the last value. `replace` keeps the order that it's given, and `add_all` moves no value that was there. None of them reorders another key's values.
 - `of_pairs`, `group_by` and `group_iterator_by` put every item under its key, and nothing else there. A list has them in their order.
 - Grouping and `filter` fail exactly when your function or iterator does. If several items would fail, `group_by` gives the earliest one's failure.
 - `sort_keys` sorts the keys and changes no key's values. `sort_values` sorts each key's values and moves no key, and in a list, values that tie stay in their order.
-- Two set multimaps are `==` exactly when they have the same pairs. Two list multimaps are only `==` if each key has equal values in the same order.
+- Two set multimaps are `==` exactly when they have the same pairs. If two list multimaps are `==`, each key has equal values in the same order.
 - Converting keeps every distinct pair, and adds none.
 - Inverting turns every pair around, as many times as a list has it. Inverting a set multimap twice gives one that's `==` to the original.
-- Composing gives each key exactly what its values lead to, and for lists, in the order above.
+- Composing gives each key exactly what its values lead to, and a list has them in the order given under Order.
 - The closure and `reachable` give exactly what's reached in one or more steps, and never loop forever. Closing a closure gives one that's `==` to it.
 - A plan has the starts and all that they reach, each exactly once, and nothing else. Two values share a part exactly when they reach each other, and a part is a cycle exactly when its values reach themselves.
-- Every pair between a plan's values is within one part, or leads to a later stage. No stage or part is empty. Without a limit, each part after the first stage has a pair that leads to it from the stage just before.
-- `plan_with_limit` fails exactly when the limit is below 1. Otherwise it has `plan`'s parts in the same order, and no stage has more than the limit. Each stage but the last is either full or affects the first part of the next. A limit that every stage of `plan` meets changes nothing.
+- With or without a limit, a part comes in a later stage than every other part that affects it, and no stage or part is empty.
+- Without a limit, no part waits longer than it has to: it's in the first stage, or a part in the stage just before affects it.
+- `plan_with_limit` fails exactly when the limit is below 1. Otherwise it has `plan`'s parts in the same order, and no stage has more than the limit. A limit that every stage of `plan` meets changes nothing.
+- With a limit, a stage ends only when it's full, when one of its parts affects the next part, or when no parts are left.
 - `cycles` has just the values that reach themselves, each once, and two share a cycle exactly when they reach each other.
 - There's a route exactly when the starts reach the goal. It goes from a start to the goal, every step of it is a pair, and no route is shorter.
 - `plan`, `plan_with_limit`, `cycles` and `shortest_route` never loop forever.
 
 ### Where the proofs stop
-- They're checked for sample types: Int, for some calls Text, and F64 for ties in a sort. To have one proved for your own types, put a claim on your function that makes the call.
-- A key function or a test is a lookup in a table, and the proofs hold for every table, even one that makes it fail. That stands for any function that keeps no state. In the same way, the iterator yields any list of items, and then ends or fails.
-- They cover the calls that return or fail, and don't rule out a panic. The arithmetic on `size` is checked at run time.
+- Each call is proved for sample types, which are Text or Int, and F64 for ties in a sort. To have a rule proved for your own types, claim it on your function that makes the call.
+- For grouping, `filter` and `retain`, the proofs stand a table of answers in for your function, and hold for every table. So they cover a function that always gives an item the same answer or failure, and not one that keeps state. They cover an iterator that yields any items, and then ends or fails.
+- They don't rule out a panic, or say how long a call takes. The arithmetic on `size` is checked at run time.
 - They assume the claims of std and of the `graph` package.
 
 ### What's only tested
