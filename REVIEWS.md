@@ -48,3 +48,23 @@ All of it was through a separate program that added the package with `stet add`.
 - README.md's advice on proving a rule for your own types. A caller's claim was proved for a record type, and was refused with a scratch copy of the package that I'd broken.
 
 I didn't try the panic at a billion keys that NOTES.md names.
+
+## 2027-01-06, a second review, at 2bb981e
+I found no new bug. The one above is still there: its first row took 13 s.
+
+### For the owner to decide
+- **Composing sets can take a minute or more on an include graph.** README.md warns that composing takes a step for each route, so I don't count this as a bug. But a build tool could well meet it. Take the input above, with the sources' pairs in `sources` and the rest in `headers`. Closing `headers` takes 0.1 s, and then `sources.compose(closed_headers)` took 61 s in one run and 101 s in another, for 20,020,000 pairs. Calling `reachable(headers, direct.keys())` on each source's set gave an equal answer in 2 s. So a user can't avoid the bug above by closing just the headers. Is that acceptable?
+- **README.md's half a second to close 2,000 values that all reach each other is for Ints.** With every pair there, Ints took 0.5 s, short file names 0.7 s, and paths of about 45 bytes 0.9 to 1.1 s.
+
+### What I tried
+I looked where the first review didn't, mostly through a separate program that added the package with `stet add`.
+- **Shipping.** `stet release` passes for the package, and for a caller with its own types and closures that keep state. That caller's release prints what `stet run` does. `stet prove deps` proves all 169 claims, though `stet add` leaves out proofs/found. The package's 82 tests pass as JavaScript and as Wasm.
+- **Getting around the rules.** The compiler refused all 14 of my ways to change or forge a multimap from outside, through `groups`, through what `get` lends or with braces. It also refused a `retain` whose test reads the same multimap, and edits in a loop over `groups`.
+- **Larger histories, in a release build.** 109 histories with up to 3,000 keys, or thousands of values under one key, matched a new Python model in every order that README.md gives. They covered edits, sorts, inverting, composing, converting, plans, limits, cycles, routes and the closure.
+- **Other types and settings.** Multimaps that are constants, one read by several tasks at once, Decimals, Durations and types with a `where`. Sorting F32s, a negative NaN, and NaNs inside tuples, records and lists, which all go last.
+- **Keys that might collide.** 200,000 keys in each of 16 shapes, such as `(a, a)`, long texts that differ only in the middle, one text split in different ways, and lists of empty lists. Building, inverting and planning took 2.2 s at most.
+- **Other closures.** Random acyclic relations of up to 23,000 values, their inverses, and closing those closures again, which took 8 s for 54 million pairs. The inverse of the include graph above, which says what a change affects, closes in 2 s.
+- **Memory.** Ten million rounds of adding and removing stayed at 13 MB, and small results of filtering or converting large multimaps stay small. A closure of Ints takes about 48 bytes a pair, so a chain of 10,000 values needs 2.2 GB.
+- **The ticket's case 6,** with Text for names, which took 0.5 s with either limit.
+
+I didn't try the panic at a billion keys either. The issue said to skip the check of what README.md calls proved.
