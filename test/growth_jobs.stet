@@ -68,6 +68,20 @@ pub fn close_separate_hubs(n: Size) -> Bool {
   transitive_closure(relation).size == leaves + count * (leaves + 1) + count * (count + leaves + 1)
 }
 
+// Each source includes every header, and those all lead through one common header to the system's.
+pub fn close_common_header(n: Size) -> Bool {
+  count = n.isqrt()
+  var relation = SetMultimap<(Char, Int), (Char, Int)>.new()
+  common = ('c', 0)
+  for at in 0..count {
+    for source in 0..count { relation.add(('s', source), ('h', at)) }
+    relation.add(('h', at), common)
+    relation.add(common, ('y', at))
+  }
+
+  transitive_closure(relation).size == count + count * (count + 1) + count * (2 * count + 1)
+}
+
 // Each of a few teams has every person, and each person leads back, so all reach each other.
 pub fn close_teams_and_people(n: Size) -> Bool {
   count = n.isqrt()
