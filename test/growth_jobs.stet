@@ -5,6 +5,7 @@ import multimap {
   transitive_closure,
 }
 import random
+import ./wiring { Wiring }
 
 // A relation on about the square root of n values, so that its closure has about n pairs.
 fn relation_where(n: Size, is_linked: fn(Int, Int) -> Bool) -> SetMultimap<Int, Int> {
@@ -192,31 +193,15 @@ pub fn remove_each_key(n: Size) -> Bool {
   lists.is_empty() and sets.is_empty()
 }
 
-// How the members of one group lead to those of another, or to each other.
-type Wiring = unlinked | matching | next | from_first | to_first | rising | falling | complete
-
-fn Wiring.links(self, a: Int, b: Int) -> Bool {
-  match self {
-    :unlinked => false
-    :matching => a == b
-    :next => a + 1 == b
-    :from_first => a == 0
-    :to_first => b == 0
-    :rising => a < b
-    :falling => a > b
-    :complete => true
-  }
-}
-
 // Wires up the groups in a drawn way and order. Group g is the `width` numbers from g * width.
 fn drawn_relation(edit rng: random.Rng, width: Size, links: [(Int, Int)]) -> SetMultimap<Int, Int> {
   var relation = SetMultimap<Int, Int>.new(), shuffled = copy links
   rng.shuffle(edit shuffled)
   for (source, target) in shuffled {
-    wiring = Wiring.all[rng.below(Wiring.all.size)]
+    pattern = Wiring.all[rng.below(Wiring.all.size)]
     for a in 0..width {
       for b in 0..width {
-        if wiring.links(a, b) { relation.add(source * width + a, target * width + b) }
+        if pattern.links(a, b) { relation.add(source * width + a, target * width + b) }
       }
     }
   }
