@@ -1,8 +1,5 @@
 # Notes
 
-## Open questions about the spec
-- Is it right that a limit never puts a part beside one that it affects? The ticket "Limit the size of a stage" moves a stage's extra parts into the next, which can break rule 9. For `core>net core>log core>docs docs>server` and a limit of 2, it gives `core | net, log | docs, server`, so server would be built alongside docs. The ticket doesn't name rule 9, so the rule is kept: a stage also ends just before a part that one of its own parts affects, which gives `core | net, log | docs | server`. Wherever the ticket's plan keeps rule 9, that's the plan you get.
-
 ## Rules that must always hold
 1. A key is there exactly when it has a value. Removing or filtering out its last value removes the key.
 2. A list multimap gives back what I put under a key, with repeats and in that order, and a change to one key leaves the others alone.
