@@ -14,6 +14,7 @@
 11. With a limit, no stage has more parts than that, and none is empty. A limit below 1 is refused.
 12. Read from first stage to last, a plan has the same parts in the same order, with or without a limit.
 13. A limit that every stage already meets changes nothing.
+14. Closing a relation never costs more than a few times what it costs to ask what each of its keys reaches.
 
 ## Other rules
 - Grouping and `filter` ask about each item once, in order, and stop at the first failure. An iterator isn't read any further.

@@ -131,7 +131,7 @@ To group a Set or a range, make a list of it first: `group_by(set.keys(), key_of
 - `plan_with_limit` grows as `plan` does, whatever the limit. Cutting up a stage of a million parts takes about a second or less.
 - Composing takes a step for each route through the two, even where a set keeps just one pair for many routes. A relation that has every pair on 1,000 values takes about 4 s to compose with itself.
 - A closure over n values can have n² pairs, and at worst takes time in proportion to n times the relation's size. Three layers of 2,000 values, where each has the whole of the next layer, take about 40 s.
-- Most closures are far faster, because they reuse finished searches. Closing 2,000 values that all reach each other takes under half a second, however they're linked.
+- Closing never costs more than a few times what it costs to call `reachable` on each key. Many closures are far faster, because they reuse finished searches. Closing 2,000 values that all reach each other takes under half a second, however they're linked.
 
 test/large.stet times the bulk calls on one or two million pairs.
 

@@ -90,8 +90,6 @@ fn search<T: Key + Copy + Owned>(
     pending.append(values_by_answer_size(relation, start, known))
   }
 
-  // Known answers can overlap, so adding them up could cost far more than visiting every pair.
-  var allowance = relation.size
   while pending.pop() is some(key) {
     // A pass either reaches something new, which can only happen so often, or shortens the list.
     decreases (Int.max_value() - reached.size, pending.size)
@@ -103,10 +101,9 @@ fn search<T: Key + Copy + Owned>(
 
     proof search_stays_in_reach(relation, starts, key)
     if not reached.add(key) { continue }
-    if known.get(key) is some(ends) and ends.size <= allowance {
+    if known.get(key) is some(ends) {
       proof known_answer_fits(relation, starts, key, ends)
-      allowance -= ends.size
-      reached.add_all(ends)
+      follow_last(relation, edit reached, ends)
     } else {
       pending.append(values_by_answer_size(relation, key, known))
     }
@@ -114,6 +111,47 @@ fn search<T: Key + Copy + Owned>(
 
   proof search_is_complete(relation, starts, reached)
   reached
+}
+
+// Goes on from the last value reached, whose answer is `ends`, until that leads to nothing new.
+//
+// Copying the answer is wasteful if most of it has been reached, and following pairs is wasteful if
+// many lead to the same values. So this follows pairs, but copies the answer once they'd come to
+// half of what that could waste. It never costs more than a few times the cheaper way.
+fn follow_last<T: Key + Copy + Owned>(
+  relation: SetMultimap<T, T>,
+  edit reached: Set<T>,
+  ends: Set<T>,
+) {
+  proved require reached.size > 0
+  proved require is_followed(relation, reached.key_at(reached.size - 1), ends)
+  proved require every x in ends { is_followed(relation, x, ends) }
+  claim (old reached).keys().is_prefix_of(reached.keys())
+  claim every i in (old reached).size..reached.size { ends.has(reached.key_at(i)) }
+  claim every i in (old reached).size - 1..reached.size {
+    is_followed(relation, reached.key_at(i), reached)
+  }
+
+  var at = reached.size - 1, allowance = min(ends.size, reached.size) / 2
+  while at < reached.size {
+    decreases Int.max_value() - at
+    invariant (old reached).size - 1 <= at <= reached.size
+    invariant (old reached).keys().is_prefix_of(reached.keys())
+    invariant every i in (old reached).size..reached.size { ends.has(reached.key_at(i)) }
+    invariant every i in (old reached).size - 1..at {
+      is_followed(relation, reached.key_at(i), reached)
+    }
+
+    values = relation.get(reached.key_at(at))
+    if values.size > allowance {
+      reached.add_all(ends)
+      return
+    }
+
+    allowance -= values.size
+    reached.add_all(values)
+    at += 1
+  }
 }
 
 // Returns the key's values with the largest known answers last. A search takes those first, since

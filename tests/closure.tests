@@ -1,5 +1,5 @@
 import multimap { SetMultimap, reachable, transitive_closure }
-import ./samples { Node }
+import ./samples { Node, sparse_case }
 
 test "a key is paired with itself only if it's on a cycle" {
   links = SetMultimap.of_pairs([('a', 'b'), ('b', 'c'), ('c', 'b'), ('c', 'd'), ('e', 'e')])
@@ -62,4 +62,15 @@ test "so does the closure of every relation on three values" {
 test "a search matches the plain closure" (pairs: List<(Node, Node)>, starts: List<Node>) {
   ends = plain_closure(pairs).filter(pair => starts.has(pair.0)).map(pair => pair.1)
   expect reachable(SetMultimap.of_pairs(copy pairs), starts) == Set.of(ends)
+}
+
+// These have long routes that meet, so a search often follows some pairs and then copies an answer.
+test "the closure has what each key reaches, with cycles or without" (seed: Int) {
+  (tangled, _) = sparse_case(seed)
+  acyclic = SetMultimap.of_pairs(tangled.pairs().map(((a, b)) => (min(a, b), max(a, b) + 1)))
+  for relation in [tangled, acyclic] {
+    closure = transitive_closure(relation)
+    expect closure.keys() == relation.keys()
+    for key, ends in closure.groups { expect ends == reachable(relation, [key]) }
+  }
 }
