@@ -101,6 +101,12 @@ fn separate_pairs(n: Size) -> List<(Int, Int)> { List.filled_by(n, at => (at, -1
 
 pub fn close_separate_pairs(n: Size) -> Bool { is_closed(SetMultimap.of_pairs(separate_pairs(n))) }
 
+// Each source includes every header, and those all have the same system headers.
+pub fn compose_common_header(n: Size) -> Bool {
+  relation = relation_where(n, (_, _) => true)
+  relation.compose(relation).size == relation.size
+}
+
 pub fn search_from_each_key(n: Size) -> Bool {
   relation = SetMultimap.of_pairs(separate_pairs(n))
   relation.keys().all(key => reachable(relation, [key]).size == 1)
