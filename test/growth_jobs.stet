@@ -107,6 +107,15 @@ pub fn compose_common_header(n: Size) -> Bool {
   relation.compose(relation).size == relation.size
 }
 
+// A small multimap pays for what it leads to, and not for the rest of the one that it's composed
+// with. Its keys lead to sets that overlap, so it also pays for whatever speeds those up.
+pub fn compose_small_with_huge(n: Size) -> Bool {
+  var huge = SetMultimap.of_pairs(separate_pairs(n))
+  for key in 0..10 { huge.replace(key, Set.of(List.filled_by(50, at => at))) }
+  small = relation_where(100, (_, _) => true)
+  List.filled(n / 100, 500).all(expected => small.compose(huge).size == expected)
+}
+
 pub fn search_from_each_key(n: Size) -> Bool {
   relation = SetMultimap.of_pairs(separate_pairs(n))
   relation.keys().all(key => reachable(relation, [key]).size == 1)
@@ -260,4 +269,34 @@ pub fn close_drawn_cycles(n: Size, seed: Int) -> Bool {
   for (a, b) in drawn_relation(edit rng, width, [(4, 0), (4, 1)]).pairs() { relation.add(a, b) }
   closure = transitive_closure(relation)
   [0, 1, 2, 3, 4].all(group => closure.get(group * width) == reachable(relation, [group * width]))
+}
+
+// Each header has some of a few common groups of files, and perhaps a few of its own. Composing
+// should cost no more than reading the pairs and writing the result, whichever headers a source
+// has, and whatever order each has its files in.
+pub fn compose_drawn_overlaps(n: Size, seed: Int) -> Bool {
+  var rng = random.new(seed)
+  width = n.isqrt()
+  group_count = 1 + rng.below(3)
+  own_count = rng.below(3)
+  is_shuffled = rng.below(2) == 0
+
+  var sources = SetMultimap<Int, Int>.new(), headers = SetMultimap<Int, (Int, Int)>.new()
+  for header in 0..2 * width {
+    var files = List.filled_by(own_count, at => (-1 - header, at))
+    for _ in 0..group_count {
+      group = rng.below(group_count)
+      for at in 0..width { files.push((group, at)) }
+    }
+
+    if is_shuffled { rng.shuffle(edit files) }
+    headers.add_all(header, Set.of(files))
+  }
+
+  for source in 0..width {
+    for _ in 0..2 * width { sources.add(source, rng.below(2 * width)) }
+  }
+
+  last_files = sources.get(width - 1).keys().flat_map(header => headers.get(header).keys())
+  sources.compose(headers).get(width - 1).keys() == Set.of(last_files).keys()
 }
