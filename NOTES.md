@@ -15,6 +15,7 @@
 12. Read from first stage to last, a plan has the same parts in the same order, with or without a limit.
 13. A limit that every stage already meets changes nothing.
 14. Closing a relation never costs more than a few times what it costs to ask what each of its keys reaches.
+15. Composing a small multimap with a huge one costs only what the small one leads to.
 
 ## Other rules
 - Grouping and `filter` ask about each item once, in order, and stop at the first failure. An iterator isn't read any further.

@@ -129,7 +129,9 @@ To group a Set or a range, make a list of it first: `group_by(set.keys(), key_of
 - Looking up, adding and removing take constant time on average, except that a list's `has` and `remove` take time in proportion to the key's values. To remove many of those, use `retain`.
 - `reachable`, `plan` and `shortest_route` take time and memory in proportion to their starts and the pairs on the way, and `cycles` in proportion to the whole relation. On a chain or a cycle of a million values, each takes under a second.
 - `plan_with_limit` grows as `plan` does, whatever the limit. Cutting up a stage of a million parts takes about a second or less.
-- Composing takes a step for each route through the two, even where a set keeps just one pair for many routes. A relation that has every pair on 1,000 values takes about 4 s to compose with itself.
+- Composing only looks at the first multimap and what that leads to in the second. With lists, it takes a step for each route through the two.
+- Composing sets takes about that long at worst, but is far faster where many routes bring a key the same values. Once a set in the second multimap has added little several times, it's compared as bits, up to 64 values at a time.
+- That doesn't help a set of under 16 values, or one that's under a 64th the size of all that has been given bits before it. So many unrelated groups are still slow. A relation with 200 groups of 200 values, and every pair within each group, takes about 5 s to compose with itself, or 15 s with paths as values.
 - A closure over n values can have n² pairs, and at worst takes time in proportion to n times the relation's size. Three layers of 2,000 values, where each has the whole of the next layer, take about 40 s.
 - Closing never costs more than a few times what it costs to call `reachable` on each key. Many closures are far faster, because they reuse finished searches. Closing 2,000 values that all reach each other takes under half a second, however they're linked.
 
@@ -162,7 +164,7 @@ test/large.stet times the bulk calls on one or two million pairs.
 - Each call is proved for sample types, which are Text or Int, and F64 for ties in a sort. To have a rule proved for your own types, claim it on your function that makes the call.
 - For grouping, `filter` and `retain`, the proofs stand a table of answers in for your function, and hold for every table. So they cover a function that always gives an item the same answer or failure, and not one that keeps state. They cover an iterator that yields any items, and then ends or fails.
 - They don't rule out a panic, or say how long a call takes. The arithmetic on `size` is checked at run time.
-- They assume the claims of std and of the `graph` package.
+- They assume the claims of std and of the `graph` and `bitset` packages.
 
 ### What's only tested
 - The order of keys in a multimap that a call builds, such as by grouping, `filter`, converting, inverting, composing or closing, and the order of keys in `pairs`.

@@ -13,6 +13,7 @@ part order
 part conversions
 part sorting
 part relations
+part overlaps
 part closure
 part route
 part components
@@ -20,6 +21,7 @@ part plan
 part limit
 part proofs/lemmas
 part proofs/order
+part proofs/overlaps
 part proofs/route
 part proofs/links
 part proofs/walk

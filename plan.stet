@@ -93,7 +93,9 @@ fn Region.of(relation: SetMultimap<T, T>, starts: [T]) -> Region<T> {
 }
 
 // Returns the position of each of these among the values, where the new ones are added last.
-fn number_all<T: Key + Copy + Owned>(edit values: Set<T>, next: Set<T>) -> List<Size> {
+fn number_all<T: Key + Copy>(edit values: Set<T>, next: Set<T>) -> List<Size> {
+  from next
+
   claim every x: T { values.has(x) == ((old values).has(x) or next.has(x)) }
   claim (old values).keys().is_prefix_of(values.keys())
   claim are_positions(values, next, result)

@@ -98,34 +98,19 @@ pub fn SetMultimap.compose<K, V: Owned, W: Key + Copy>(
     }
   }
 
-  var composed = SetMultimap<K, W>.new()
+  var composed = SetMultimap<K, W>.new(), overlaps = Overlaps<V, W> {}
   for key, values in @groups {
+    invariant overlaps.mirrors(next)
     invariant every k: K {
       every end: W {
         composed.has(k, end) == (not _rest.has(k) and any v: V { @has(k, v) and next.has(v, end) })
       }
     }
 
-    composed.add_all(key, next.values_of_any(values))
+    var ends = Set<W>()
+    overlaps.add_values_of(next, values, edit ends)
+    composed.add_all(key, ends)
   }
 
   composed
-}
-
-// Returns the values that any of these keys has.
-fn SetMultimap.values_of_any(self, keys: Set<K>) -> Set<V> {
-  claim every value: V {
-    result.has(value) == any key: K { keys.has(key) and @has(key, value) }
-  }
-
-  var values = Set<V>()
-  for key in keys {
-    invariant every v: V {
-      values.has(v) == any k: K { keys.has(k) and not _rest.has(k) and @has(k, v) }
-    }
-
-    values.add_all(@get(key))
-  }
-
-  values
 }

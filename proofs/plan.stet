@@ -3,11 +3,7 @@
 part of multimap
 
 // Whether these are the positions, among the values, of just those in `next`.
-spec fn are_positions<T: Key + Copy + Owned>(
-  values: Set<T>,
-  next: Set<T>,
-  positions: [Size],
-) -> Bool {
+spec fn are_positions<T: Key + Copy>(values: Set<T>, next: Set<T>, positions: [Size]) -> Bool {
   (every at in positions { at < values.size and next.has(values.key_at(at)) }) and every x: T {
     if next.has(x) {
       any at in positions { values.key_at(at) == x }

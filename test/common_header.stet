@@ -27,10 +27,21 @@ fn sources(headers_in_each: Size) -> Includes {
   includes
 }
 
-fn project(headers_in_each: Size) -> Includes {
-  var includes = sources(headers_in_each)
+fn headers() -> Includes {
+  var includes = Includes.new()
   for header in numbered("h", header_count) { includes.add(header, "common.h") }
   includes.add_all("common.h", numbered("sys", 1000))
+  includes
+}
+
+fn project(headers_in_each: Size) -> Includes {
+  var includes = sources(headers_in_each)
+  for (key, value) in headers().pairs() { includes.add(key, value) }
+  includes
+}
+
+fn with_own_files(take includes: Includes) -> Includes {
+  for at in 0..header_count { includes.add("h{at}.h", "own{at}.h") }
   includes
 }
 
@@ -56,9 +67,7 @@ fn close_project() {
 }
 
 fn close_with_own_files() {
-  var includes = project(300)
-  for at in 0..header_count { includes.add("h{at}.h", "own{at}.h") }
-  closure = close("with a file for each header", includes, 34_025_000)
+  closure = close("with a file for each header", with_own_files(project(300)), 34_025_000)
   expected = numbered("h", 300).union(numbered("own", 300)).union(common_files())
   check("what s0.c reaches", closure.get("s0.c") == expected)
 }
@@ -75,6 +84,24 @@ fn close_inverse() {
   check("what sys0.h reaches", closure.get("sys0.h").size == 22_001)
 }
 
+fn compose_with_closed_headers() {
+  direct = sources(300)
+  composed = time(
+    "compose with the closed headers",
+    20_020_000,
+    () => direct.compose(transitive_closure(headers())),
+  )
+  expected = common_files()
+  check("what each source has", composed.groups.all((_, files) => files == expected))
+}
+
+fn compose_with_own_files() {
+  direct = sources(300)
+  closed = transitive_closure(with_own_files(headers()))
+  composed = time("compose with a file for each header", 26_020_000, () => direct.compose(closed))
+  check("what s0.c has", composed.get("s0.c") == numbered("own", 300).union(common_files()))
+}
+
 fn main() {
   close_project()
   close("with 30 headers in each source", project(30), 22_623_000)
@@ -82,4 +109,6 @@ fn main() {
   close_with_own_files()
   close_with_cycle()
   close_inverse()
+  compose_with_closed_headers()
+  compose_with_own_files()
 }

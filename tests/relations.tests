@@ -1,5 +1,6 @@
 import multimap { ListMultimap, SetMultimap }
-import ./samples { Color, Name }
+import random
+import ./samples { Color, Name, relation_of }
 
 test "an inverted list has the keys in their order, once for each repeat" {
   likes = ListMultimap.of_pairs([('b', 1), ('a', 2), ('a', 1), ('b', 1)])
@@ -36,4 +37,64 @@ test "composing joins the pairs" (first: List<(Name, Color)>, second: List<(Colo
   expect lists == ListMultimap.of_pairs(joined)
   sets = SetMultimap.of_pairs(first).compose(SetMultimap.of_pairs(second))
   expect sets == SetMultimap.of_pairs(joined)
+}
+
+test "composing sets that are equal keeps the order of each" {
+  first = relation_of("a>p a>q a>r d>t b>r b>q c>r c>p")
+  second = relation_of("p>x p>y q>z q>y q>w r>y r>x")
+  expect first.compose(second).pairs()
+    == relation_of("a>x a>y a>z a>w b>y b>x b>z b>w c>y c>x").pairs()
+}
+
+// Adds a pair for each route through the two, in order.
+fn every_route(
+  first: SetMultimap<Int, Int>,
+  second: SetMultimap<Int, Int>,
+) -> SetMultimap<Int, Int> {
+  var composed = SetMultimap<Int, Int>.new()
+  for (key, value) in first.pairs() {
+    for end in second.get(value) { composed.add(key, end) }
+  }
+
+  composed
+}
+
+// Composing only takes its short cuts on large sets that overlap many times, which generated lists
+// of pairs don't have. These sets range from empty to nearly the whole pool, with a few other
+// values.
+test "composing sets that often overlap keeps every pair and the order" (seed: Int) {
+  var rng = random.new(seed)
+  var first = SetMultimap<Int, Int>.new(), second = SetMultimap<Int, Int>.new()
+  pool_size = 20 + rng.below(120)
+  for key in 0..8 {
+    var values = List.filled_by(rng.below(4 * pool_size), _ => Int(rng.below(pool_size)))
+    for _ in 0..rng.below(4) { values.push(-1 - rng.below(20)) }
+    rng.shuffle(edit values)
+    second.add_all(key, Set.of(values))
+  }
+
+  for _ in 0..200 { first.add(rng.below(40), rng.below(9)) }
+  expect first.compose(second).pairs() == every_route(first, second).pairs()
+}
+
+test "so does composing small sets that overlap after far larger ones" {
+  var first = SetMultimap<Int, Int>.new(), second = SetMultimap<Int, Int>.new()
+  for key, size in [2000, 2001, 20, 21] {
+    second.add_all(key, Set.of(List.filled_by(size, at => at - key)))
+  }
+
+  for key in 0..20 { first.add_all(key, Set.of([0, 1])) }
+  for key in 20..40 { first.add_all(key, Set.of([2, 3, 1])) }
+  expect first.compose(second).pairs() == every_route(first, second).pairs()
+}
+
+test "a composed set's values can be borrowed" {
+  line = List.filled_by(30, at => "word{at}").join(" ")
+  var first = SetMultimap<Int, Int>.new(), second = SetMultimap<Int, Str>.new()
+  for key in 0..20 { first.add_all(key, Set.of([0, 1, 2])) }
+  for key in 0..3 {
+    for word in line.words() { second.add(key, word) }
+  }
+
+  expect first.compose(second).get(19).keys().join(" ") == line
 }
