@@ -126,16 +126,19 @@ To group a Set or a range, make a list of it first: `group_by(set.keys(), key_of
 - `==` ignores every order but that of a list's values. So two equal list multimaps can have different inverses, unless you sort their keys first.
 
 ## Cost
+The times here are rough, and can easily double on a slower or busier machine. They're for a built program with Ints as keys and values, unless they say otherwise. Text takes longer, and "paths" means Text of about 45 bytes.
+
 - Looking up, adding and removing take constant time on average, except that a list's `has` and `remove` take time in proportion to the key's values. To remove many of those, use `retain`.
 - `reachable`, `plan` and `shortest_route` take time and memory in proportion to their starts and the pairs on the way, and `cycles` in proportion to the whole relation. On a chain or a cycle of a million values, each takes under a second.
 - `plan_with_limit` grows as `plan` does, whatever the limit. Cutting up a stage of a million parts takes about a second or less.
 - Composing only looks at the first multimap and what that leads to in the second. With lists, it takes a step for each route through the two.
 - Composing sets takes about that long at worst, but is far faster where many routes bring a key the same values. Once a set in the second multimap has added little several times, it's compared as bits, up to 64 values at a time.
 - That doesn't help a set of under 16 values, or one that's under a 64th the size of all that has been given bits before it. So many unrelated groups are still slow. A relation with 200 groups of 200 values, and every pair within each group, takes about 5 s to compose with itself, or 15 s with paths as values.
-- A closure over n values can have n² pairs, and at worst takes time in proportion to n times the relation's size. Three layers of 2,000 values, where each has the whole of the next layer, take about 40 s.
-- Closing never costs more than a few times what it costs to call `reachable` on each key. Many closures are far faster, because they reuse finished searches. Closing 2,000 values that all reach each other takes under half a second, however they're linked.
+- A closure over n values can have n² pairs, and at worst takes time in proportion to n times the relation's size. Three layers of 2,000 values, where each has the whole of the next layer, take about a minute, or six minutes with paths as values.
+- Closing never costs more than a few times what it costs to call `reachable` on each key. Many closures are far faster, because they reuse finished searches. Closing 2,000 values that all reach each other takes up to about half a second, however they're linked, or 1 to 1.5 s with paths as values.
+- Say that 20,000 sources each include 300 of 2,000 headers, which all include one common header, and that includes 1,000 more. With short Text for names, closing this takes about 4 s, and composing the sources with the closed headers 1 to 2 s.
 
-test/large.stet times the bulk calls on one or two million pairs.
+test/large.stet times the bulk calls on one or two million pairs, and test/common_header.stet times that last project.
 
 ## What's proved
 - No call leaves a key without values, and `size` is always the number of pairs.
@@ -173,6 +176,6 @@ test/large.stet times the bulk calls on one or two million pairs.
 - Which failure you get from `filter` or `group_iterator_by`.
 - That list multimaps with the same lists are `==`, whatever order their keys are in.
 - The order of a stage's parts, of the cycles and of the values in each, and which of several shortest routes you get.
-- The costs. test/growth.sh counts the work of editing, searching, planning and closing at two sizes, on fixed and drawn shapes, and fails if it grows too fast.
+- The costs. test/growth.sh counts the work of editing, searching, planning, closing and composing sets at two sizes, on fixed and drawn shapes, and fails if it grows too fast. test/closure_cost.sh fails if closing any of 1,000 drawn relations takes over 4 times the work of calling `reachable` on each key.
 
 The tests also run both kinds, the closure, plans with and without a limit, cycles and routes against plain models, one of which has every order.
