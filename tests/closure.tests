@@ -1,5 +1,5 @@
-import multimap { SetMultimap, reachable, transitive_closure }
-import ./samples { Node, sparse_case }
+import multimap { SetMultimap, cycles, reachable, transitive_closure }
+import ./samples { Node, relation_of, sparse_case }
 
 test "a key is paired with itself only if it's on a cycle" {
   links = SetMultimap.of_pairs([('a', 'b'), ('b', 'c'), ('c', 'b'), ('c', 'd'), ('e', 'e')])
@@ -7,6 +7,15 @@ test "a key is paired with itself only if it's on a cycle" {
   expect closure.keys() == ['a', 'b', 'c', 'e']
   for key in ['a', 'b', 'c'] { expect closure.get(key) == Set.of(['b', 'c', 'd']) }
   expect closure.get('e') == Set.of(['e'])
+}
+
+test "the closure follows a removal that breaks a cycle and moves a key" {
+  var links = relation_of("a>b b>c c>a d>a")
+  links.remove("a", "b")
+  closure = transitive_closure(links)
+  expect closure.keys() == ["d", "b", "c"]
+  expect closure == relation_of("d>a b>c b>a c>a")
+  expect cycles(links).is_empty()
 }
 
 test "a start is only reached if a start leads to it" {

@@ -1,5 +1,6 @@
 import multimap {
-  LimitTooSmall, Part, SetMultimap, cycles, plan, plan_with_limit, transitive_closure,
+  LimitTooSmall, Part, SetMultimap, cycles, plan, plan_with_limit, reachable, shortest_route,
+  transitive_closure,
 }
 import ./samples {
   Node, chain_of, numbered, project, relation_of, small_relations, sparse_case, sparse_size, tangle,
@@ -41,6 +42,16 @@ test "every key gives a full build, and no starts give no stages" {
   expect plan(project(), []).is_empty()
 }
 
+test "an empty relation leads nowhere, and its plan has just the starts" {
+  empty = SetMultimap<Text, Text>.new()
+  starts: List<Text> = ["x", "y", "x"]
+  expect transitive_closure(empty).is_empty() and empty.inverted().is_empty()
+  expect cycles(empty).is_empty() and reachable(empty, starts).is_empty()
+  expect shortest_route(empty, starts, "x") is none
+  expect show_plan(empty, starts) == "x, y"
+  expect show_limited(empty, starts, 1) == "x | y"
+}
+
 test "a cycle is one part, in the order that it's found" {
   var links = tangle()
   expect show_plan(links, ["b", "x"]) == "(b c a), (x) | (d e) | f"
@@ -64,7 +75,7 @@ test "the values need no ordering" {
   links = SetMultimap.of_pairs([(lib, app), (app, lib)])
   expect plan(links, [app]) == [[Part { values: [app, lib], is_cycle: true }]]
   expect cycles(links) == [[lib, app]]
-  expect multimap.shortest_route(links, [lib], app) == [lib, app]
+  expect shortest_route(links, [lib], app) == [lib, app]
 }
 
 test "cycles are in the order of the keys" {
@@ -194,6 +205,15 @@ test "a moved part never shares a stage with one that it affects" {
 
   // Here e and z are both left over after the last stage.
   expect show_limited(relation_of("e>z"), ["a", "b", "c", "d", "e"], 2) == "a, b | c, d | e | z"
+}
+
+test "a stage that ended early fills up once the pair that ended it is removed" {
+  var links = relation_of("a>a a>b c>d e>b")
+  starts: List<Text> = ["a", "c", "e"]
+  expect show_plan(links, starts) == "(a), c, e | b, d"
+  expect show_limited(links, starts, 2) == "(a), c | e | b, d"
+  links.remove("e", "b")
+  expect show_limited(links, starts, 2) == "(a), c | e, b | d"
 }
 
 test "the parts behind one that has to wait keep their order" {

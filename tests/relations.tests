@@ -1,10 +1,19 @@
 import multimap { ListMultimap, SetMultimap }
 import random
-import ./samples { Color, Name, relation_of }
+import ./samples { Color, Name, lists_of, relation_of }
 
 test "an inverted list has the keys in their order, once for each repeat" {
   likes = ListMultimap.of_pairs([('b', 1), ('a', 2), ('a', 1), ('b', 1)])
   expect likes.inverted().pairs() == [(1, 'b'), (1, 'b'), (1, 'a'), (2, 'a')]
+}
+
+test "equal list multimaps can have different inverses, until their keys are sorted" {
+  first = lists_of("a>x b>x")
+  var second = lists_of("b>x a>x")
+  expect first == second
+  expect first.inverted().get("x") == ["a", "b"] and second.inverted().get("x") == ["b", "a"]
+  second.sort_keys()
+  expect second.inverted().get("x") == ["a", "b"]
 }
 
 test "inverting a list multimap turns its pairs around, in order" (pairs: List<(Name, Color)>) {
@@ -23,6 +32,13 @@ test "composing lists keeps each route, and drops a key that leads nowhere" {
   second = ListMultimap.of_pairs([(1, 'x'), (2, 'y'), (2, 'x')])
   expect first.compose(second).get('a') == ['y', 'x', 'x', 'y', 'x']
   expect first.compose(second).keys() == ['a']
+}
+
+test "a list multimap composed with itself keeps its repeats, until it's converted" {
+  lists = lists_of("a>a a>b a>a b>c")
+  composed = lists.compose(lists)
+  expect composed.keys() == ["a"] and composed.get("a") == ["a", "b", "a", "c", "a", "b", "a"]
+  expect composed.to_set_multimap().get("a").keys() == ["a", "b", "c"]
 }
 
 test "composing joins the pairs" (first: List<(Name, Color)>, second: List<(Color, Bool)>) {
@@ -86,6 +102,26 @@ test "so does composing small sets that overlap after far larger ones" {
   for key in 0..20 { first.add_all(key, Set.of([0, 1])) }
   for key in 20..40 { first.add_all(key, Set.of([2, 3, 1])) }
   expect first.compose(second).pairs() == every_route(first, second).pairs()
+}
+
+// The sizes lie around the least that's compared as bits, and around the end of a word of bits.
+test "composing two sets that overlap keeps the order of whichever comes first" {
+  n = each(13, 14, 16, 62, 63, 65)
+  rising = List.filled_by(n, at => Int(at))
+  falling = [101] + rising.reversed() + [100]
+  var first = SetMultimap<Int, Char>.new(), second = SetMultimap<Char, Int>.new()
+  for key in 0..40 {
+    first.add_all(key, Set.of(if key % 2 == 0 { ['p', 'q'] } else { ['q', 'p'] }))
+  }
+
+  second.add_all('p', Set.of(rising))
+  second.add_all('q', Set.of(falling))
+
+  composed = first.compose(second)
+  expect composed.keys() == List.filled_by(40, key => key)
+  for key, values in composed.groups {
+    expect values.keys() == if key % 2 == 0 { rising + [101, 100] } else { falling }
+  }
 }
 
 test "a composed set's values can be borrowed" {

@@ -1,5 +1,5 @@
 // Types and relations that several tests use.
-import multimap { SetMultimap }
+import multimap { ListMultimap, SetMultimap }
 import random
 
 // With so few values, random pairs often share a key or a value.
@@ -7,16 +7,17 @@ pub type Name = ann | bob | cy
 pub type Color = red | green | blue
 pub type Node = Int where 0 <= it < 8
 
-// Reads pairs such as "a>b b>c", and adds them in that order.
-pub fn relation_of(pairs: Str) -> SetMultimap<Text, Text> {
-  var relation = SetMultimap<Text, Text>.new()
-  for pair in pairs.words() {
+// Reads pairs such as "a>b b>c", in that order.
+pub fn pairs_of(pairs: Str) -> List<(Text, Text)> {
+  pairs.words().map(pair => {
     (key, value) = pair.cut('>')
-    relation.add(key, value else panic("a pair has a >"))
-  }
-
-  relation
+    (copy key, copy (value else panic("a pair has a >")))
+  })
 }
+
+pub fn relation_of(pairs: Str) -> SetMultimap<Text, Text> { SetMultimap.of_pairs(pairs_of(pairs)) }
+
+pub fn lists_of(pairs: Str) -> ListMultimap<Text, Text> { ListMultimap.of_pairs(pairs_of(pairs)) }
 
 pub fn project() -> SetMultimap<Text, Text> {
   relation_of(

@@ -11,6 +11,22 @@ test "keys are sorted by their own type's order, and their values stay as they w
   expect changes.pairs() == [(older, 'b'), (newer, 'z'), (newer, 'a')]
 }
 
+test "what's added after sorting still goes at the end" {
+  pairs: List<(Char, Int)> = [('c', 2), ('a', 3), ('a', 1)]
+  var lists = ListMultimap.of_pairs(pairs), sets = SetMultimap.of_pairs(pairs)
+  lists.sort_keys()
+  lists.sort_values()
+  sets.sort_keys()
+  sets.sort_values()
+  for (key, value) in [('b', 0), ('a', 2)] {
+    lists.add(key, value)
+    sets.add(key, value)
+  }
+
+  expected: List<(Char, Int)> = [('a', 1), ('a', 3), ('a', 2), ('c', 2), ('b', 0)]
+  expect lists.pairs() == expected and sets.pairs() == expected
+}
+
 type Digit = Int where 0 <= it <= 9
 
 test "sorting keys and values sorts the pairs" (pairs: List<(Digit, Digit)>) {
