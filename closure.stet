@@ -1,18 +1,9 @@
-// What a relation from a type to itself reaches in one or more steps.
+// The transitive closure. It searches from each key as `reachable` does, and keeps what it finds as
+// that key's answer. A later search that comes to the key can copy the answer, and go no further.
 
 part of multimap
 
 import graph { Graph }
-
-// Returns all that the starts reach in one or more steps, so a start is only included if one of
-// them leads to it. It only looks at the pairs on the way, and is far cheaper than the closure.
-pub fn reachable<T: Key + Copy + Owned>(relation: SetMultimap<T, T>, starts: [T]) -> Set<T> {
-  claim every end: T { result.has(end) == any_reaches(relation, starts, end) }
-  claim terminates
-
-  // A search copies a start's values each time that the start is listed.
-  search(relation, Set.of(starts).keys(), Map())
-}
 
 // Pairs each key with all that it reaches in one or more steps, so a key is paired with itself only
 // if it's on a cycle. The keys keep their order. With n of them, there can be about n * n pairs.
@@ -30,7 +21,7 @@ pub fn transitive_closure<T: Key + Copy + Owned>(relation: SetMultimap<T, T>) ->
     invariant are_exact(relation, known)
     invariant every x in order[..at] { known.has(x) }
 
-    known[key] = search(relation, [key], known)
+    known[key] = search_with_answers(relation, key, known)
   }
 
   proof only_keys_reach(relation)
@@ -73,85 +64,82 @@ fn keys_in_search_order<T: Key + Copy + Owned>(relation: SetMultimap<T, T>) -> L
   order.map(at => keys[at])
 }
 
-// Returns all that the starts reach. `known` has the answer for some keys, and the search may take
-// that in place of going on from them.
-fn search<T: Key + Copy + Owned>(
+// Returns all that the start reaches, given the answers of some other keys.
+fn search_with_answers<T: Key + Copy + Owned>(
   relation: SetMultimap<T, T>,
-  starts: [T],
+  start: T,
   known: Map<T, Set<T>>,
 ) -> Set<T> {
   proved require are_exact(relation, known)
-  claim every end: T { result.has(end) == any_reaches(relation, starts, end) }
+  claim every end: T { result.has(end) == reaches(relation, start, end) }
 
-  var reached = Set<T>(), pending = List<T>()
-  for at, start in starts {
-    invariant every x in starts[..at] { is_covered(relation, x, reached, pending) }
-
-    pending.append(values_by_answer_size(relation, start, known))
-  }
-
+  proof search_stays_in_reach(relation, [start], start)
+  var reached = Set<T>(), pending = values_by_answer_size(relation, start, known)
   while pending.pop() is some(key) {
-    // A pass either reaches something new, which can only happen so often, or shortens the list.
     decreases (Int.max_value() - reached.size, pending.size)
-    invariant every x in reached { any_reaches(relation, starts, x) }
-    invariant every x in pending { any_reaches(relation, starts, x) }
-    invariant every x: T {
-      if starts.has(x) or reached.has(x) { is_covered(relation, x, reached, pending) }
-    }
+    invariant is_on_course(relation, [start], reached, pending)
 
-    proof search_stays_in_reach(relation, starts, key)
+    proof search_stays_in_reach(relation, [start], key)
     if not reached.add(key) { continue }
-    if known.get(key) is some(ends) {
-      proof known_answer_fits(relation, starts, key, ends)
-      follow_last(relation, edit reached, ends)
+    if known.get(key) is some(answer) {
+      proof known_answer_fits(relation, [start], key, answer)
+      spec before = reached
+      add_answer(relation, key, answer, edit reached)
+
+      // The prover is slow to find the invariant without these steps.
+      prove every x in before { is_covered(relation, x, reached, pending) }
+      prove is_on_course(relation, [start], reached, pending)
     } else {
       pending.append(values_by_answer_size(relation, key, known))
     }
   }
 
-  proof search_is_complete(relation, starts, reached)
+  proof search_is_complete(relation, [start], reached)
   reached
 }
 
-// Goes on from the last value reached, whose answer is `ends`, until that leads to nothing new.
+// Adds what the key reaches, which is its answer, and leaves the search nothing to follow from it.
 //
 // Copying the answer is wasteful if most of it has been reached, and following pairs is wasteful if
 // many lead to the same values. So this follows pairs, but copies the answer once they'd come to
 // half of what that could waste. It never costs more than a few times the cheaper way.
-fn follow_last<T: Key + Copy + Owned>(
+fn add_answer<T: Key + Copy + Owned>(
   relation: SetMultimap<T, T>,
+  key: T,
+  answer: Set<T>,
   edit reached: Set<T>,
-  ends: Set<T>,
 ) {
-  proved require reached.size > 0
-  proved require is_followed(relation, reached.key_at(reached.size - 1), ends)
-  proved require every x in ends { is_followed(relation, x, ends) }
-  claim (old reached).keys().is_prefix_of(reached.keys())
-  claim every i in (old reached).size..reached.size { ends.has(reached.key_at(i)) }
-  claim every i in (old reached).size - 1..reached.size {
-    is_followed(relation, reached.key_at(i), reached)
+  proved require is_followed(relation, key, answer)
+  proved require every x in answer { is_followed(relation, x, answer) }
+  claim every x in old reached { reached.has(x) }
+  claim is_followed(relation, key, reached)
+  claim every x in reached {
+    (old reached).has(x) or (answer.has(x) and is_followed(relation, x, reached))
   }
 
-  var at = reached.size - 1, allowance = min(ends.size, reached.size) / 2
-  while at < reached.size {
-    decreases Int.max_value() - at
-    invariant (old reached).size - 1 <= at <= reached.size
-    invariant (old reached).keys().is_prefix_of(reached.keys())
-    invariant every i in (old reached).size..reached.size { ends.has(reached.key_at(i)) }
-    invariant every i in (old reached).size - 1..at {
-      is_followed(relation, reached.key_at(i), reached)
-    }
-
-    values = relation.get(reached.key_at(at))
-    if values.size > allowance {
-      reached.add_all(ends)
-      return
-    }
+  // A set adds new values at its end, so the ones still to follow are those from `next` on.
+  var values: read Set<T> = relation.get(key), next = reached.size
+  var allowance = min(answer.size, reached.size) / 2
+  spec first = next
+  while values.size <= allowance {
+    decreases Int.max_value() - next
+    invariant first <= next <= reached.size and (old reached).keys().is_prefix_of(reached.keys())
+    invariant identical(
+      values,
+      relation.get(if next == first { key } else { reached.key_at(next - 1) }),
+    )
+    invariant every at in first..reached.size { answer.has(reached.key_at(at)) }
+    invariant next == first or is_followed(relation, key, reached)
+    invariant every at in first..next - 1 { is_followed(relation, reached.key_at(at), reached) }
 
     allowance -= values.size
     reached.add_all(values)
-    at += 1
+    if next == reached.size { return }
+    values = relation.get(reached.key_at(next))
+    next += 1
   }
+
+  reached.add_all(answer)
 }
 
 // Returns the key's values with the largest known answers last. A search takes those first, since
@@ -166,41 +154,6 @@ fn values_by_answer_size<T: Key + Copy + Owned>(
   var values = relation.get(key).keys()
   values.sort_by_int(value => known.get(value)?.size else 0)
   values
-}
-
-// The claims above are written in terms of these definitions.
-
-// Whether exactly this many steps lead from start to end. No steps lead nowhere.
-pub spec fn reaches_in<T: Key + Copy + Owned>(
-  relation: SetMultimap<T, T>,
-  start: T,
-  end: T,
-  steps: Int,
-) -> Bool {
-  decreases steps
-
-  if steps <= 1 { return steps == 1 and relation.has(start, end) }
-  any middle: T {
-    reaches_in(relation, start, middle, steps - 1) and relation.has(middle, end)
-  }
-}
-
-// An Int in a spec type has no limit, so a route can be of any length.
-spec data Route { steps: Int }
-
-// Whether one or more steps lead from start to end.
-pub spec fn reaches<T: Key + Copy + Owned>(relation: SetMultimap<T, T>, start: T, end: T) -> Bool {
-  opaque
-
-  any route: Route { reaches_in(relation, start, end, route.steps) }
-}
-
-pub spec fn any_reaches<T: Key + Copy + Owned>(
-  relation: SetMultimap<T, T>,
-  starts: [T],
-  end: T,
-) -> Bool {
-  any start in starts { reaches(relation, start, end) }
 }
 
 // Whether each key that has an answer has exactly what it reaches.

@@ -14,6 +14,7 @@ part conversions
 part sorting
 part relations
 part overlaps
+part reachable
 part closure
 part route
 part components

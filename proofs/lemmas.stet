@@ -250,6 +250,20 @@ spec fn is_covered<T: Key + Copy + Owned>(
   }
 }
 
+// Whether a search has met only what the starts reach, and has lost nothing that it has to follow.
+spec fn is_on_course<T: Key + Copy + Owned>(
+  relation: SetMultimap<T, T>,
+  starts: [T],
+  reached: Set<T>,
+  pending: [T],
+) -> Bool {
+  (every x in reached { any_reaches(relation, starts, x) })
+    and (every x in pending { any_reaches(relation, starts, x) })
+    and every x: T {
+      if starts.has(x) or reached.has(x) { is_covered(relation, x, reached, pending) }
+    }
+}
+
 // A key's whole answer adds nothing that's out of reach, and leaves nothing to follow.
 proof fn known_answer_fits<T: Key + Copy + Owned>(
   relation: SetMultimap<T, T>,
