@@ -43,7 +43,7 @@ fn main() {
 
   // Prints "config", then "net+http, log", and then "server".
   for stage in multimap.plan(affects, ["config"]) {
-    Console.print(stage.map(job => job.values.join("+")).join(", "))
+    Console.print(stage.map(part => part.values.join("+")).join(", "))
   }
 
   if multimap.shortest_route(affects, ["config"], "server") is some(route) {
@@ -74,7 +74,7 @@ fn main() {
 
   // Prints "core", then "net, log", and then "docs, server".
   for stage in multimap.plan_with_limit(affects, ["core"], 2) {
-    Console.print(stage.map(job => job.values.join("+")).join(", "))
+    Console.print(stage.map(part => part.values.join("+")).join(", "))
   }
 }
 ```

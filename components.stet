@@ -1,4 +1,4 @@
-// Sorts numbered nodes into components, which are the groups that all reach each other.
+// Sorts numbered nodes into components, which are the largest sets that all reach each other.
 // `links[node]` lists the nodes that a node leads to in one step.
 //
 // The graph package can do this too, but it doesn't claim that its answer is right, and a plan's
@@ -20,7 +20,7 @@ fn Components.of(links: [List<Size>]) -> Components {
   claim terminates
 
   var walk = Walk.new(links)
-  while not walk.pending.is_empty() or not walk.groups.is_empty() {
+  while not walk.pending.is_empty() or not walk.stretches.is_empty() {
     decreases (walk.unseen_count(), walk.height())
 
     // proofs/walk.stet says what this means, and why each step keeps it.
@@ -116,9 +116,9 @@ type Walk {
   marks: List<Mark>,
   // The nodes that have been entered but have no component yet. Each reaches all the later ones.
   path: List<Size> = [],
-  // The path, cut into stretches whose nodes are known to reach each other.
-  groups: List<Group> = [],
-  // The nodes to look at, last first. That's every node, and then each group's unfollowed links.
+  // The path, cut into pieces whose nodes are known to reach each other.
+  stretches: List<Stretch> = [],
+  // The nodes to look at, last first. That's every node, and then each stretch's unfollowed links.
   pending: List<Size>,
   closed_count: Size = 0,
 }
@@ -126,8 +126,8 @@ type Walk {
 // An open node has a place on the path, and a closed one has the number of its component.
 type Mark = unseen | open(Size) | closed(Size)
 
-// Where a group's share of each list begins.
-data Group { path_start: Size, pending_start: Size }
+// Where a stretch's share of each list begins.
+data Stretch { path_start: Size, pending_start: Size }
 
 fn Walk.new(links: [List<Size>]) -> Walk {
   proved require are_in_range(links)
@@ -140,14 +140,14 @@ fn Walk.new(links: [List<Size>]) -> Walk {
 }
 
 fn Walk.step(edit self, links: [List<Size>]) {
-  proved require @is_sound(links) and (@pending.size > 0 or @groups.size > 0)
+  proved require @is_sound(links) and (@pending.size > 0 or @stretches.size > 0)
   claim @is_sound(links)
   claim @unseen_count() < (old self).unseen_count()
     or (@unseen_count() == (old self).unseen_count() and @height() < (old self).height())
 
   spec before = self
-  if @groups.last() is some(group) and group.pending_start == @pending.size {
-    @close_group()
+  if @stretches.last() is some(stretch) and stretch.pending_start == @pending.size {
+    @close_stretch()
     proof closing_is_sound(links, before, self)
     return
   }
@@ -158,10 +158,10 @@ fn Walk.step(edit self, links: [List<Size>]) {
       proof entering_is_sound(links, before, self)
     }
 
-    // The link leads back before the last group, which is therefore one with the group before it.
-    // The link stays pending, since it may lead further back still.
-    :open(at) if at < @groups[@groups.size - 1].path_start => {
-      _ = @groups.pop()
+    // The link leads back before the last stretch, which is therefore one with the stretch before
+    // it. The link stays pending, since it may lead further back still.
+    :open(at) if at < @stretches[@stretches.size - 1].path_start => {
+      _ = @stretches.pop()
       proof merging_is_sound(links, before, self, at)
     }
 
@@ -169,25 +169,26 @@ fn Walk.step(edit self, links: [List<Size>]) {
   }
 }
 
-// Puts the next pending node on the path, as a group of its own.
+// Puts the next pending node on the path, as a stretch of its own.
 fn Walk.enter_next(edit self, links: [List<Size>]) {
   claim has_entered(links, old self, self)
 
   node = @pending.remove(@pending.size - 1)
   @marks[node] = :open(@path.size)
-  @groups.push(Group { path_start: @path.size, pending_start: @pending.size })
+  @stretches.push(Stretch { path_start: @path.size, pending_start: @pending.size })
   @path.push(node)
   @pending.extend(links[node])
 }
 
-// The last group has no links left to follow, and none of them led back, so it's a whole component.
-fn Walk.close_group(edit self) {
-  proved require @marks_match_path() and @groups_are_in_order()
+// The last stretch has no links left to follow, and none of them led back, so it's a whole
+// component.
+fn Walk.close_stretch(edit self) {
+  proved require @marks_match_path() and @stretches_are_in_order()
   claim has_closed(old self, self)
 
-  group = @groups.remove(@groups.size - 1)
-  for at in group.path_start..@path.size { @marks[@path[at]] = :closed(@closed_count) }
+  stretch = @stretches.remove(@stretches.size - 1)
+  for at in stretch.path_start..@path.size { @marks[@path[at]] = :closed(@closed_count) }
 
-  @path.truncate(group.path_start)
+  @path.truncate(stretch.path_start)
   @closed_count += 1
 }

@@ -34,7 +34,7 @@ pub fn SetMultimap.to_list_multimap(self) -> ListMultimap<K, V> {
       }
     }
 
-    // The search is very slow without these steps.
+    // The prover is very slow without these steps.
     prove every v: V { values.keys().count_of(v) == Int(@has(key, v)) }
     spec before = lists
     lists.add_all(key, values.keys())

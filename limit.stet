@@ -61,27 +61,27 @@ pub fn plan_with_limit<T: Key + Copy + Owned>(
 // Fills each stage in turn, until it's full or it affects the next part.
 fn cut_into_stages<T: Key + Copy + Owned>(
   relation: SetMultimap<T, T>,
-  take jobs: List<Part<T>>,
+  take parts: List<Part<T>>,
   limit: Int,
 ) -> List<List<Part<T>>> {
   proved require limit >= 1
-  claim identical(all_parts(result), old jobs)
+  claim identical(all_parts(result), old parts)
   claim is_cut(relation, result, limit)
 
   var stages = List<List<Part<T>>>(), stage = List<Part<T>>(), affected = Set<T>()
-  for at, job in take jobs {
-    invariant identical(all_parts(stages) + stage, (old jobs)[..at])
+  for at, part in take parts {
+    invariant identical(all_parts(stages) + stage, (old parts)[..at])
     invariant if at == 0 { stages.size == 0 } else { is_cut(relation, stages + [stage], limit) }
     invariant every value: T { affected.has(value) == is_affected(relation, stage, value) }
 
-    if stage.size == limit or job.values.any(value => affected.has(value)) {
+    if stage.size == limit or part.values.any(value => affected.has(value)) {
       stages.push(stage)
       stage = []
       affected = Set()
     }
 
-    add_affected(edit affected, relation, job.values)
-    stage.push(job)
+    add_affected(edit affected, relation, part.values)
+    stage.push(part)
   }
 
   if not stage.is_empty() { stages.push(stage) }

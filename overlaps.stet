@@ -37,7 +37,7 @@ fn Overlaps.add_values_of(edit self, sets: SetMultimap<K, V>, keys: Set<K>, edit
   var seen = BitSet.new()
   for key in keys {
     invariant @mirrors(sets)
-    invariant are_within(@numbered, seen, union)
+    invariant has_no_stray_bits(@numbered, seen, union)
     invariant every v: V {
       union.has(v)
         == ((old union).has(v) or any k: K { keys.has(k) and not _rest.has(k) and sets.has(k, v) })
@@ -75,7 +75,7 @@ fn Overlaps.note_wasted_add(edit self, sets: SetMultimap<K, V>, key: K) {
   if @wasted_adds[key] == wasted_adds_for_bits {
     bits = BitSet.of(number_all(edit @numbered, values))
     prove every value in values { has_bit(@numbered, bits, value) }
-    prove are_within(@numbered, bits, values)
+    prove has_no_stray_bits(@numbered, bits, values)
 
     // No value's number has changed, so the other sets' bits are still right.
     prove every value in old @numbered {
@@ -90,7 +90,7 @@ fn Overlaps.note_wasted_add(edit self, sets: SetMultimap<K, V>, key: K) {
 fn add_unseen<V: Key + Copy>(edit union: Set<V>, values: Set<V>, numbered: Set<V>, unseen: BitSet) {
   from values
 
-  proved require are_within(numbered, unseen, values)
+  proved require has_no_stray_bits(numbered, unseen, values)
   proved require every value in values { union.has(value) or has_bit(numbered, unseen, value) }
   claim every value: V {
     union.has(value) == ((old union).has(value) or values.has(value))

@@ -144,15 +144,15 @@ pub spec fn is_part<T: Key + Copy + Owned>(relation: SetMultimap<T, T>, values: 
 
 pub spec fn is_planned<T: Key + Copy + Owned>(stages: [List<Part<T>>], value: T) -> Bool {
   any stage in stages {
-    any job in stage { job.values.has(value) }
+    any part in stage { part.values.has(value) }
   }
 }
 
 // This is about different parts, since `is_part` covers the values of one.
 pub spec fn has_no_value_twice<T: Key + Copy + Owned>(stages: [List<Part<T>>]) -> Bool {
-  every stage, jobs in stages {
-    every place, job in jobs {
-      every value in job.values {
+  every stage, parts in stages {
+    every place, part in parts {
+      every value in part.values {
         every other_stage, others in stages {
           every other_place, other in others {
             if other.values.has(value) { other_stage == stage and other_place == place }
@@ -168,9 +168,9 @@ pub spec fn has_right_parts<T: Key + Copy + Owned>(
   stages: [List<Part<T>>],
 ) -> Bool {
   every stage in stages {
-    every job in stage {
-      is_part(relation, job.values)
-        and every value in job.values { job.is_cycle == reaches(relation, value, value) }
+    every part in stage {
+      is_part(relation, part.values)
+        and every value in part.values { part.is_cycle == reaches(relation, value, value) }
     }
   }
 }

@@ -49,14 +49,14 @@ pub spec fn reaches_in<T: Key + Copy + Owned>(
   }
 }
 
-// An Int in a spec type has no limit, so a route can be of any length.
-spec data Route { steps: Int }
+// The number of steps in a route. An Int in a spec type has no limit, so any number will do.
+spec data Length { steps: Int }
 
 // Whether one or more steps lead from start to end.
 pub spec fn reaches<T: Key + Copy + Owned>(relation: SetMultimap<T, T>, start: T, end: T) -> Bool {
   opaque
 
-  any route: Route { reaches_in(relation, start, end, route.steps) }
+  any length: Length { reaches_in(relation, start, end, length.steps) }
 }
 
 pub spec fn any_reaches<T: Key + Copy + Owned>(

@@ -70,8 +70,9 @@ fn show_plan() {
 
 fn print_stages(stages: [List<Part<Text>>]) {
   for at, stage in stages {
-    jobs = stage.map(job => job.values.join(" + ") + if job.is_cycle { " (a cycle)" } else { "" })
-    Console.print("  {at + 1}. {jobs.join(", ")}")
+    parts =
+      stage.map(part => part.values.join(" + ") + if part.is_cycle { " (a cycle)" } else { "" })
+    Console.print("  {at + 1}. {parts.join(", ")}")
   }
 }
 

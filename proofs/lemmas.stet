@@ -36,8 +36,8 @@ proof fn one_step_reaches<T: Key + Copy + Owned>(relation: SetMultimap<T, T>, st
   require relation.has(start, end)
   claim reaches(relation, start, end)
 
-  spec route = Route { steps: 1 }
-  prove reaches_in(relation, start, end, route.steps)
+  spec length = Length { steps: 1 }
+  prove reaches_in(relation, start, end, length.steps)
 }
 
 proof fn one_more_step<T: Key + Copy + Owned>(
@@ -49,10 +49,10 @@ proof fn one_more_step<T: Key + Copy + Owned>(
   require reaches(relation, start, middle), relation.has(middle, end)
   claim reaches(relation, start, end)
 
-  prove every route: Route {
-    if reaches_in(relation, start, middle, route.steps) { reaches(relation, start, end) }
+  prove every length: Length {
+    if reaches_in(relation, start, middle, length.steps) { reaches(relation, start, end) }
   } by {
-    spec longer = Route { steps: route.steps + 1 }
+    spec longer = Length { steps: length.steps + 1 }
     prove reaches_in(relation, start, end, longer.steps)
   }
 }
@@ -105,13 +105,13 @@ proof fn search_is_complete<T: Key + Copy + Owned>(
   }
 
   prove every start in starts {
-    every route: Route {
+    every length: Length {
       every end: T {
-        if reaches_in(relation, start, end, route.steps) { set.has(end) }
+        if reaches_in(relation, start, end, length.steps) { set.has(end) }
       }
     }
   } by {
-    routes_stay_inside(relation, start, set, route.steps)
+    routes_stay_inside(relation, start, set, length.steps)
   }
 }
 
@@ -146,10 +146,10 @@ proof fn only_keys_reach<T: Key + Copy + Owned>(relation: SetMultimap<T, T>) {
       every end: T { not reaches(relation, start, end) }
     }
   } by {
-    prove every route: Route {
-      every end: T { not reaches_in(relation, start, end, route.steps) }
+    prove every length: Length {
+      every end: T { not reaches_in(relation, start, end, length.steps) }
     } by {
-      routes_stay_inside(relation, start, relation.no_values, route.steps)
+      routes_stay_inside(relation, start, relation.no_values, length.steps)
     }
   }
 }
@@ -164,12 +164,12 @@ proof fn reaching_is_transitive<T: Key + Copy + Owned>(
     if reaches(relation, middle, end) { reaches(relation, start, end) }
   }
 
-  prove every route: Route {
+  prove every length: Length {
     every end: T {
-      if reaches_in(relation, middle, end, route.steps) { reaches(relation, start, end) }
+      if reaches_in(relation, middle, end, length.steps) { reaches(relation, start, end) }
     }
   } by {
-    routes_join(relation, start, middle, route.steps)
+    routes_join(relation, start, middle, length.steps)
   }
 }
 
@@ -228,13 +228,13 @@ pub proof fn closure_is_closed<T: Key + Copy + Owned>(
   }
 
   prove every start: T {
-    every route: Route {
+    every length: Length {
       every end: T {
-        if reaches_in(closure, start, end, route.steps) { closure.has(start, end) }
+        if reaches_in(closure, start, end, length.steps) { closure.has(start, end) }
       }
     }
   } by {
-    routes_stay_inside(closure, start, closure.get(start), route.steps)
+    routes_stay_inside(closure, start, closure.get(start), length.steps)
   }
 }
 

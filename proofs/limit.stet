@@ -14,10 +14,10 @@ spec fn is_affected<T: Key + Copy + Owned>(
 
 spec fn none_affects_a_later<T: Key + Copy + Owned>(
   relation: SetMultimap<T, T>,
-  jobs: [Part<T>],
+  parts: [Part<T>],
 ) -> Bool {
-  every j in 0..jobs.size {
-    every i in 0..j { not affects(relation, jobs[i], jobs[j]) }
+  every j in 0..parts.size {
+    every i in 0..j { not affects(relation, parts[i], parts[j]) }
   }
 }
 
@@ -44,10 +44,10 @@ spec fn may_precede<T: Key + Copy + Owned>(
 
 spec fn are_in_build_order<T: Key + Copy + Owned>(
   relation: SetMultimap<T, T>,
-  jobs: [Part<T>],
+  parts: [Part<T>],
 ) -> Bool {
-  every j in 0..jobs.size {
-    every i in 0..j { may_precede(relation, jobs[i], jobs[j]) }
+  every j in 0..parts.size {
+    every i in 0..j { may_precede(relation, parts[i], parts[j]) }
   }
 }
 
@@ -55,10 +55,10 @@ spec fn are_staged_in_build_order<T: Key + Copy + Owned>(
   relation: SetMultimap<T, T>,
   stages: [List<Part<T>>],
 ) -> Bool {
-  every j, jobs in stages {
-    are_in_build_order(relation, jobs) and every i in 0..j {
+  every j, parts in stages {
+    are_in_build_order(relation, parts) and every i in 0..j {
       every first in stages[i] {
-        every second in jobs { may_precede(relation, first, second) }
+        every second in parts { may_precede(relation, first, second) }
       }
     }
   }

@@ -21,7 +21,7 @@ spec fn leads_in(links: [List<Size>], start: Int, end: Int, steps: Int) -> Bool 
 spec fn leads(links: [List<Size>], start: Int, end: Int) -> Bool {
   opaque
 
-  any route: Route { leads_in(links, start, end, route.steps) }
+  any length: Length { leads_in(links, start, end, length.steps) }
 }
 
 proof fn leads_to_itself(links: [List<Size>], node: Int) { claim leads(links, node, node) }
@@ -31,11 +31,11 @@ proof fn leads_on(links: [List<Size>], start: Int, middle: Int) {
   claim every end in links[middle] { leads(links, start, end) }
 
   prove every end in links[middle] {
-    every route: Route {
-      if leads_in(links, start, middle, route.steps) { leads(links, start, end) }
+    every length: Length {
+      if leads_in(links, start, middle, length.steps) { leads(links, start, end) }
     }
   } by {
-    spec longer = Route { steps: max(route.steps, 0) + 1 }
+    spec longer = Length { steps: max(length.steps, 0) + 1 }
     prove leads_in(links, start, middle, longer.steps - 1)
     prove leads_in(links, start, end, longer.steps)
   }
@@ -62,10 +62,10 @@ proof fn leads_through(links: [List<Size>], start: Int, middle: Int, end: Int) {
   require leads(links, start, middle), leads(links, middle, end)
   claim leads(links, start, end)
 
-  prove every route: Route {
-    if leads_in(links, middle, end, route.steps) { leads(links, start, end) }
+  prove every length: Length {
+    if leads_in(links, middle, end, length.steps) { leads(links, start, end) }
   } by {
-    leads_further(links, start, middle, end, route.steps)
+    leads_further(links, start, middle, end, length.steps)
   }
 }
 

@@ -107,14 +107,14 @@ proof fn reaching_goes_down<T: Key + Copy + Owned>(
     if reaches(relation, region.values.key_at(start), end) { region.is_below(labels, start, end) }
   }
 
-  prove every route: Route {
+  prove every length: Length {
     every end: T {
-      if reaches_in(relation, region.values.key_at(start), end, route.steps) {
+      if reaches_in(relation, region.values.key_at(start), end, length.steps) {
         region.is_below(labels, start, end)
       }
     }
   } by {
-    routes_go_down(relation, region, labels, start, route.steps)
+    routes_go_down(relation, region, labels, start, length.steps)
   }
 }
 
@@ -136,16 +136,16 @@ proof fn labels_match_reaching<T: Key + Copy + Owned>(
 
   reaching_goes_down(relation, region, components.labels, a)
   reaching_goes_down(relation, region, components.labels, b)
-  prove every route: Route {
-    if leads_in(region.links, a, b, route.steps) { reaches(relation, x, y) }
+  prove every length: Length {
+    if leads_in(region.links, a, b, length.steps) { reaches(relation, x, y) }
   } by {
-    leading_is_reaching(relation, region, a, route.steps)
+    leading_is_reaching(relation, region, a, length.steps)
   }
 
-  prove every route: Route {
-    if leads_in(region.links, b, a, route.steps) { reaches(relation, y, x) }
+  prove every length: Length {
+    if leads_in(region.links, b, a, length.steps) { reaches(relation, y, x) }
   } by {
-    leading_is_reaching(relation, region, b, route.steps)
+    leading_is_reaching(relation, region, b, length.steps)
   }
 }
 

@@ -61,7 +61,7 @@ proof fn trail_is_route<T: Key + Copy + Owned>(
   }
 }
 
-spec fn is_within<T: Key + Copy + Owned>(
+spec fn is_found_within<T: Key + Copy + Owned>(
   found: Set<T>,
   depths: [Int],
   value: T,
@@ -85,11 +85,11 @@ spec fn is_searched<T: Key + Copy + Owned>(
     and (every j in 0..depths.size {
       every i in 0..j { depths[i] <= depths[j] }
     })
-    and (every start in starts { is_within(found, depths, start, 0) })
+    and (every start in starts { is_found_within(found, depths, start, 0) })
     and every at in 0..done {
       every value: T {
         if relation.has(found.key_at(at), value) {
-          value != goal and is_within(found, depths, value, depths[at] + 1)
+          value != goal and is_found_within(found, depths, value, depths[at] + 1)
         }
       }
     }
@@ -110,7 +110,7 @@ proof fn short_routes_are_known<T: Key + Copy + Owned>(
   require done == found.size or steps <= depths[done]
   claim every end: T {
     if reaches_in(relation, start, end, steps) {
-      end != goal and is_within(found, depths, end, steps)
+      end != goal and is_found_within(found, depths, end, steps)
     }
   }
 
@@ -148,8 +148,8 @@ proof fn no_route<T: Key + Copy + Owned>(
   claim not any_reaches(relation, starts, goal)
 
   prove every start in starts {
-    every route: Route { not reaches_in(relation, start, goal, route.steps) }
+    every length: Length { not reaches_in(relation, start, goal, length.steps) }
   } by {
-    short_routes_are_known(relation, starts, goal, found, depths, found.size, start, route.steps)
+    short_routes_are_known(relation, starts, goal, found, depths, found.size, start, length.steps)
   }
 }

@@ -31,9 +31,9 @@ spec fn Region.follows(
   layout: [List<Size>],
   stages: [List<Part<T>>],
 ) -> Bool {
-  stages.size == layout.size and every stage, jobs in stages {
-    jobs.size == layout[stage].size
-      and every place, job in jobs { @is_labeled(labels, layout[stage][place], job.values) }
+  stages.size == layout.size and every stage, parts in stages {
+    parts.size == layout[stage].size
+      and every place, part in parts { @is_labeled(labels, layout[stage][place], part.values) }
   }
 }
 

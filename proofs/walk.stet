@@ -13,7 +13,7 @@ spec fn Walk.is_well_formed(self, links: [List<Size>]) -> Bool {
   are_in_range(links)
     and @marks.size == links.size
     and @marks_match_path()
-    and @groups_are_in_order()
+    and @stretches_are_in_order()
     and (every node in @pending { node < links.size })
     and every node, mark in @marks {
       if mark is :unseen { is_listed_from(@pending, 0, node) }
@@ -37,55 +37,55 @@ spec fn Walk.marks_match_path(self) -> Bool {
     }
 }
 
-spec fn Walk.groups_are_in_order(self) -> Bool {
-  (if @groups.size == 0 { @path.size == 0 } else { @groups[0].path_start == 0 })
-    and (every group in @groups {
-      group.path_start < @path.size and group.pending_start <= @pending.size
+spec fn Walk.stretches_are_in_order(self) -> Bool {
+  (if @stretches.size == 0 { @path.size == 0 } else { @stretches[0].path_start == 0 })
+    and (every stretch in @stretches {
+      stretch.path_start < @path.size and stretch.pending_start <= @pending.size
     })
-    and every j in 0..@groups.size {
+    and every j in 0..@stretches.size {
       every i in 0..j {
-        @groups[i].path_start < @groups[j].path_start
-          and @groups[i].pending_start <= @groups[j].pending_start
+        @stretches[i].path_start < @stretches[j].path_start
+          and @stretches[i].pending_start <= @stretches[j].pending_start
       }
     }
 }
 
-spec fn Walk.path_end(self, group: Int) -> Int {
-  if 0 <= group + 1 < @groups.size { @groups[group + 1].path_start } else { @path.size }
+spec fn Walk.path_end(self, number: Int) -> Int {
+  if 0 <= number + 1 < @stretches.size { @stretches[number + 1].path_start } else { @path.size }
 }
 
-// The path leads forward. A group's nodes lead back to its first, which leads to what's pending.
+// The path leads forward. A stretch's nodes lead back to its first, which leads to what's pending.
 spec fn Walk.path_is_connected(self, links: [List<Size>]) -> Bool {
-  @groups_are_in_order()
+  @stretches_are_in_order()
     and (every j in 0..@path.size {
       every i in 0..j + 1 { leads(links, @path[i], @path[j]) }
     })
-    and (every number, group in @groups {
-      every at in group.path_start..@path_end(number) {
-        leads(links, @path[at], @path[group.path_start])
+    and (every number, stretch in @stretches {
+      every at in stretch.path_start..@path_end(number) {
+        leads(links, @path[at], @path[stretch.path_start])
       }
     })
-    and every group in @groups {
-      every at in group.pending_start..@pending.size {
-        leads(links, @path[group.path_start], @pending[at])
+    and every stretch in @stretches {
+      every at in stretch.pending_start..@pending.size {
+        leads(links, @path[stretch.path_start], @pending[at])
       }
     }
 }
 
-// Whether a link to the node is pending for the group, or is known not to lead back before it.
-spec fn Walk.is_accounted_for(self, group: Group, node: Size) -> Bool {
+// Whether a link to the node is pending for the stretch, or is known not to lead back before it.
+spec fn Walk.is_accounted_for(self, stretch: Stretch, node: Size) -> Bool {
   node < @marks.size
-    and (is_listed_from(@pending, group.pending_start, node) or match @marks[node] {
+    and (is_listed_from(@pending, stretch.pending_start, node) or match @marks[node] {
       :unseen => false
-      :open(at) => at >= group.path_start
+      :open(at) => at >= stretch.path_start
       :closed(_) => true
     })
 }
 
 spec fn Walk.misses_no_link(self, links: [List<Size>]) -> Bool {
-  (every node in @path { node < links.size }) and every group in @groups {
-    every at in group.path_start..@path.size {
-      every target in links[@path[at]] { @is_accounted_for(group, target) }
+  (every node in @path { node < links.size }) and every stretch in @stretches {
+    every at in stretch.path_start..@path.size {
+      every target in links[@path[at]] { @is_accounted_for(stretch, target) }
     }
   }
 }
@@ -108,20 +108,20 @@ spec fn Walk.closed_are_right(self, links: [List<Size>]) -> Bool {
 
 // Each step either enters a node, or lowers the height.
 spec fn Walk.unseen_count(self) -> Int { @marks.count(mark => mark is :unseen) }
-spec fn Walk.height(self) -> Int { @pending.size + @groups.size }
+spec fn Walk.height(self) -> Int { @pending.size + @stretches.size }
 
 spec fn Walk.has_link_to_follow(self) -> Bool {
-  @pending.size > 0 and every group in @groups { group.pending_start < @pending.size }
+  @pending.size > 0 and every stretch in @stretches { stretch.pending_start < @pending.size }
 }
 
-// Every open node leads to the next pending one, by way of the last group's first node.
+// Every open node leads to the next pending one, by way of the last stretch's first node.
 proof fn path_leads_to_next(links: [List<Size>], walk: Walk) {
   require walk.path_is_connected(links), walk.has_link_to_follow()
   claim every node in walk.path { leads(links, node, walk.pending[walk.pending.size - 1]) }
 
-  if walk.groups.last() is some(group) {
+  if walk.stretches.last() is some(stretch) {
     next = walk.pending[walk.pending.size - 1]
-    first = walk.path[group.path_start]
+    first = walk.path[stretch.path_start]
     prove every at in 0..walk.path.size { leads(links, walk.path[at], next) } by {
       leads_through(links, walk.path[at], first, next)
     }
@@ -130,14 +130,14 @@ proof fn path_leads_to_next(links: [List<Size>], walk: Walk) {
 
 spec fn has_entered(links: [List<Size>], before: Walk, after: Walk) -> Bool {
   node = before.pending.last() else return false
-  group = after.groups.last() else return false
+  stretch = after.stretches.last() else return false
   node < links.size
     and node < before.marks.size
     and after.marks == before.marks.with_item_at(node, :open(before.path.size))
     and after.path == before.path + [node]
-    and after.groups == before.groups + [group]
-    and group.path_start == before.path.size
-    and group.pending_start == before.pending.size - 1
+    and after.stretches == before.stretches + [stretch]
+    and stretch.path_start == before.path.size
+    and stretch.pending_start == before.pending.size - 1
     and after.pending == before.pending[..before.pending.size - 1] + links[node]
     and after.closed_count == before.closed_count
 }
@@ -163,18 +163,19 @@ proof fn entering_is_sound(links: [List<Size>], before: Walk, after: Walk) {
 }
 
 proof fn merging_is_sound(links: [List<Size>], before: Walk, after: Walk, back: Size) {
-  require before.is_sound(links), before.has_link_to_follow(), before.groups.size > 0
+  require before.is_sound(links), before.has_link_to_follow(), before.stretches.size > 0
   require before.marks[before.pending[before.pending.size - 1]] == :open(back)
-  require back < before.groups[before.groups.size - 1].path_start
-  require after.groups == before.groups[..before.groups.size - 1]
-  require identical(after, Walk { ..before, groups: after.groups })
+  require back < before.stretches[before.stretches.size - 1].path_start
+  require after.stretches == before.stretches[..before.stretches.size - 1]
+  require identical(after, Walk { ..before, stretches: after.stretches })
   claim after.is_sound(links)
 
   prove after.is_well_formed(links)
   prove after.path_is_connected(links) by {
-    first = before.path[after.groups[after.groups.size - 1].path_start]
+    first = before.path[after.stretches[after.stretches.size - 1].path_start]
 
-    // The whole path leads to where the link goes, and that leads to the merged group's first node.
+    // The whole path leads to where the link goes, and that leads to the merged stretch's first
+    // node.
     path_leads_to_next(links, before)
     prove every node in before.path { leads(links, node, first) } by {
       leads_through(links, node, before.path[back], first)
@@ -182,7 +183,7 @@ proof fn merging_is_sound(links: [List<Size>], before: Walk, after: Walk, back: 
   }
 }
 
-// Whether the only change is that the nodes in this stretch of the path have been given the label.
+// Whether the only change is that the nodes in this range of the path have been given the label.
 spec fn closes(before: [Mark], after: [Mark], start: Int, end: Int, label: Size) -> Bool {
   after.size == before.size and every node in 0..before.size {
     if before[node] is :open(at) and start <= at < end {
@@ -194,22 +195,22 @@ spec fn closes(before: [Mark], after: [Mark], start: Int, end: Int, label: Size)
 }
 
 spec fn has_closed(before: Walk, after: Walk) -> Bool {
-  group = before.groups.last() else return false
-  group.path_start <= before.path.size
-    and closes(before.marks, after.marks, group.path_start, before.path.size, before.closed_count)
+  stretch = before.stretches.last() else return false
+  stretch.path_start <= before.path.size
+    and closes(before.marks, after.marks, stretch.path_start, before.path.size, before.closed_count)
     and after.unseen_count() == before.unseen_count()
-    and after.path == before.path[..group.path_start]
-    and after.groups == before.groups[..before.groups.size - 1]
+    and after.path == before.path[..stretch.path_start]
+    and after.stretches == before.stretches[..before.stretches.size - 1]
     and after.pending == before.pending
     and after.closed_count == before.closed_count + 1
 }
 
 proof fn closing_is_sound(links: [List<Size>], before: Walk, after: Walk) {
   require before.is_sound(links), has_closed(before, after)
-  require before.groups[before.groups.size - 1].pending_start == before.pending.size
+  require before.stretches[before.stretches.size - 1].pending_start == before.pending.size
   claim after.is_sound(links)
 
-  start = before.groups[before.groups.size - 1].path_start
+  start = before.stretches[before.stretches.size - 1].path_start
   prove after.is_well_formed(links)
   prove after.misses_no_link(links)
   prove after.closed_are_right(links) by {

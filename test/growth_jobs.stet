@@ -247,7 +247,7 @@ pub fn plan_drawn_relation(n: Size, seed: Int) -> Bool {
   variety = [1, 5, width, 3 * width][rng.below(4)]
   starts = List.filled_by(n, _ => rng.below(variety))
   reached = reachable(relation, starts)
-  planned = plan(relation, starts).sum(stage => stage.sum(each_part => each_part.values.size))
+  planned = plan(relation, starts).sum(stage => stage.sum(part => part.values.size))
   planned == reached.union(Set.of(starts)).size
     and (shortest_route(relation, starts, 0) is not none) == reached.has(0)
     and cycles(relation).sum(values => values.size) <= relation.key_count()

@@ -20,8 +20,8 @@ fn show_limited(relation: SetMultimap<Text, Text>, starts: [Text], limit: Int) -
   show_stages(plan_with_limit(relation, starts, limit))
 }
 
-fn show_part(shown: Part<Text>) -> Text {
-  if shown.is_cycle { "({shown.values.join(" ")})" } else { shown.values.join(" ") }
+fn show_part(part: Part<Text>) -> Text {
+  if part.is_cycle { "({part.values.join(" ")})" } else { part.values.join(" ") }
 }
 
 fn show_cycles(relation: SetMultimap<Text, Text>) -> Text {
@@ -240,9 +240,9 @@ fn plain_limit(
 }
 
 fn are_independent(relation: SetMultimap<Int, Int>, stage: [Part<Int>]) -> Bool {
-  values = stage.flat_map(job => job.values)
-  stage.all(job => job.values.all(key => {
-    relation.get(key).all(value => job.values.has(value) or not values.has(value))
+  values = stage.flat_map(part => part.values)
+  stage.all(part => part.values.all(key => {
+    relation.get(key).all(value => part.values.has(value) or not values.has(value))
   }))
 }
 
