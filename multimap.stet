@@ -13,6 +13,7 @@ part order
 part conversions
 part sorting
 part relations
+part numbering
 part overlaps
 part reachable
 part closure
@@ -20,8 +21,10 @@ part route
 part components
 part plan
 part limit
-part proofs/lemmas
-part proofs/order
+part proofs/equality
+part proofs/retain
+part proofs/reaching
+part proofs/search
 part proofs/overlaps
 part proofs/route
 part proofs/links

@@ -92,32 +92,6 @@ fn Region.of(relation: SetMultimap<T, T>, starts: [T]) -> Region<T> {
   Region { values, links }
 }
 
-// Returns the position of each of these among the values, where the new ones are added last.
-fn number_all<T: Key + Copy>(edit values: Set<T>, next: Set<T>) -> List<Size> {
-  from next
-
-  claim every x: T { values.has(x) == ((old values).has(x) or next.has(x)) }
-  claim (old values).keys().is_prefix_of(values.keys())
-  claim are_positions(values, next, result)
-
-  var positions = List<Size>()
-  for value in next {
-    invariant every at in positions { at < values.size and next.has(values.key_at(at)) }
-    invariant every x in next {
-      _rest.has(x) or any at in positions { values.key_at(at) == x }
-    }
-
-    if values.position(value) is some(at) {
-      positions.push(at)
-    } else {
-      positions.push(values.size)
-      values.add(value)
-    }
-  }
-
-  positions
-}
-
 fn Region.values_at(self, nodes: [Size]) -> List<T> {
   claim @has_values_at(nodes, result)
 

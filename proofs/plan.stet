@@ -2,15 +2,6 @@
 
 part of multimap
 
-// Whether these are the positions, among the values, of just those in `next`.
-spec fn are_positions<T: Key + Copy>(values: Set<T>, next: Set<T>, positions: [Size]) -> Bool {
-  (every at in positions { at < values.size and next.has(values.key_at(at)) }) and every x: T {
-    if next.has(x) {
-      any at in positions { values.key_at(at) == x }
-    }
-  }
-}
-
 // Whether each node that has its links has one for each of its pairs, and no other.
 spec fn are_linked<T: Key + Copy + Owned>(
   relation: SetMultimap<T, T>,
@@ -29,6 +20,13 @@ spec fn Region.mirrors(self, relation: SetMultimap<T, T>) -> Bool {
 spec fn Region.has_values_at(self, nodes: [Size], values: [T]) -> Bool {
   values.size == nodes.size
     and every at, node in nodes { node < @values.size and values[at] == @values.key_at(node) }
+}
+
+// Whether these are just the values whose nodes have this label.
+spec fn Region.is_labeled(self, labels: [Size], label: Size, values: [T]) -> Bool {
+  every value: T {
+    values.has(value) == (@values.position(value) is some(node) and labels.get(node) == label)
+  }
 }
 
 spec fn Region.has_cycle_at(self, nodes: [Size]) -> Bool {
@@ -162,11 +160,7 @@ proof fn component_is_part<T: Key + Copy + Owned>(
   require region.has_values_at(components.members[label], values), values.size > 0
   claim is_part(relation, values)
 
-  prove every value: T {
-    values.has(value)
-      == (region.values.position(value) is some(node) and components.labels[node] == label)
-  }
-
+  prove region.is_labeled(components.labels, label, values)
   prove every a in components.members[label] {
     every value: T {
       if value != region.values.key_at(a) {
@@ -265,13 +259,7 @@ proof fn cycles_are_right<T: Key + Copy + Owned>(
     component_is_part(relation, region, components, labels[at], values)
   }
 
-  prove every at, values in found {
-    every value: T {
-      values.has(value)
-        == (region.values.position(value) is some(node) and components.labels[node] == labels[at])
-    }
-  }
-
+  prove every at, values in found { region.is_labeled(components.labels, labels[at], values) }
   prove every node, label in components.labels {
     labels.has(label) == reaches(relation, region.values.key_at(node), region.values.key_at(node))
   } by {

@@ -18,13 +18,6 @@ spec fn Region.fills(
   }
 }
 
-// Whether the part has just the values whose nodes have this label.
-spec fn Region.is_labeled(self, labels: [Size], label: Size, values: [T]) -> Bool {
-  every value: T {
-    values.has(value) == (@values.position(value) is some(node) and labels.get(node) == label)
-  }
-}
-
 spec fn Region.follows(
   self,
   labels: [Size],

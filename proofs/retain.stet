@@ -1,3 +1,5 @@
+// Why `retain` keeps the order of the keys.
+
 part of multimap
 
 // A list can be filtered before it's mapped or afterward, if the two tests agree.
