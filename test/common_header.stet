@@ -1,5 +1,6 @@
 // Times a large project whose headers all include one common header, and checks each result.
 import multimap { SetMultimap, transitive_closure }
+import ./timing { check_size, time, time_closure }
 
 type Includes = SetMultimap<Text, Text>
 
@@ -49,25 +50,13 @@ fn check(name: Str, is_right: Bool) {
   if not is_right { panic("{name} is wrong") }
 }
 
-fn time(name: Str, expected_size: Size, job: fn() -> Includes) -> ignorable Includes {
-  start = Clock.monotonic()
-  answer = job()
-  Console.print("{name.pad_end(44)}{(Clock.monotonic() - start).ms()} ms")
-  check("its size of {answer.size}", answer.size == expected_size)
-  answer
-}
-
-fn close(name: Str, includes: Includes, expected_size: Size) -> ignorable Includes {
-  time("close {name}", expected_size, () => transitive_closure(includes))
-}
-
 fn close_project() {
-  closure = close("the project", project(300), 28_023_000)
+  closure = time_closure("the project", project(300), 28_023_000)
   check("what s0.c reaches", closure.get("s0.c") == numbered("h", 300).union(common_files()))
 }
 
 fn close_with_own_files() {
-  closure = close("with a file for each header", with_own_files(project(300)), 34_025_000)
+  closure = time_closure("with a file for each header", with_own_files(project(300)), 34_025_000)
   expected = numbered("h", 300).union(numbered("own", 300)).union(common_files())
   check("what s0.c reaches", closure.get("s0.c") == expected)
 }
@@ -75,22 +64,20 @@ fn close_with_own_files() {
 fn close_with_cycle() {
   var includes = project(300)
   includes.add("sys0.h", "common.h")
-  closure = close("with a cycle", includes, 28_024_002)
+  closure = time_closure("with a cycle", includes, 28_024_002)
   check("the cycle", closure.keys().filter(key => closure.has(key, key)) == ["common.h", "sys0.h"])
 }
 
 fn close_inverse() {
-  closure = close("the inverse", project(300).inverted(), 28_023_000)
+  closure = time_closure("the inverse", project(300).inverted(), 28_023_000)
   check("what sys0.h reaches", closure.get("sys0.h").size == 22_001)
 }
 
 fn compose_with_closed_headers() {
   direct = sources(300)
-  composed = time(
-    "compose with the closed headers",
-    20_020_000,
-    () => direct.compose(transitive_closure(headers())),
-  )
+  composed =
+    time("compose with the closed headers", () => direct.compose(transitive_closure(headers())))
+  check_size("composing", composed.size, 20_020_000)
   expected = common_files()
   check("what each source has", composed.groups.all((_, files) => files == expected))
 }
@@ -98,14 +85,15 @@ fn compose_with_closed_headers() {
 fn compose_with_own_files() {
   direct = sources(300)
   closed = transitive_closure(with_own_files(headers()))
-  composed = time("compose with a file for each header", 26_020_000, () => direct.compose(closed))
+  composed = time("compose with a file for each header", () => direct.compose(closed))
+  check_size("composing", composed.size, 26_020_000)
   check("what s0.c has", composed.get("s0.c") == numbered("own", 300).union(common_files()))
 }
 
 fn main() {
   close_project()
-  close("with 30 headers in each source", project(30), 22_623_000)
-  close("with 500 headers in each source", project(500), 32_023_000)
+  time_closure("with 30 headers in each source", project(30), 22_623_000)
+  time_closure("with 500 headers in each source", project(500), 32_023_000)
   close_with_own_files()
   close_with_cycle()
   close_inverse()
