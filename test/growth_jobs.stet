@@ -5,18 +5,8 @@ import multimap {
   transitive_closure,
 }
 import random
-import ./wiring { Wiring }
-
-// A relation on about the square root of n values, so that its closure has about n pairs.
-fn relation_where(n: Size, is_linked: fn(Int, Int) -> Bool) -> SetMultimap<Int, Int> {
-  var relation = SetMultimap<Int, Int>.new()
-  for a in 0..n.isqrt() {
-    for b in 0..n.isqrt() {
-      if is_linked(a, b) { relation.add(a, b) }
-    }
-  }
-
-  relation
+import ./shapes {
+  common_header_pairs, drawn_relation, drawn_starts, links_among, relation_where, separate_pairs,
 }
 
 fn is_closed(relation: SetMultimap<Int, Int>) -> Bool {
@@ -53,34 +43,21 @@ pub fn close_hub_with_feeders(n: Size) -> Bool {
   transitive_closure(relation).size == count + count * (count + 1) + (count + 1) * (3 * count + 2)
 }
 
-// These hubs are on no cycle, so each has its own search. It's far cheaper to go through the
-// feeders' pairs than to add up all their answers.
-pub fn close_separate_hubs(n: Size) -> Bool {
-  count = n.isqrt() / 5
-  leaves = 50 * count
-  var relation = SetMultimap<(Char, Int), (Char, Int)>.new()
-  pool = ('p', 0)
-  for at in 0..leaves { relation.add(pool, ('l', at)) }
-  for at in 0..count {
-    relation.add(('f', at), pool)
-    for hub in 0..count { relation.add(('h', hub), ('f', at)) }
-  }
-
-  transitive_closure(relation).size == leaves + count * (leaves + 1) + count * (count + leaves + 1)
-}
-
-// Each source includes every header, and those all lead through one common header to the system's.
 pub fn close_common_header(n: Size) -> Bool {
   count = n.isqrt()
-  var relation = SetMultimap<(Char, Int), (Char, Int)>.new()
-  common = ('c', 0)
-  for at in 0..count {
-    for source in 0..count { relation.add(('s', source), ('h', at)) }
-    relation.add(('h', at), common)
-    relation.add(common, ('y', at))
-  }
-
+  relation = SetMultimap.of_pairs(common_header_pairs(count, count))
   transitive_closure(relation).size == count + count * (count + 1) + count * (2 * count + 1)
+}
+
+// The sources are on no cycle, so each has its own search. It's far cheaper to go through the
+// headers' pairs than to add up all their answers, which are large. The common header arrives
+// first.
+pub fn close_large_common_header(n: Size) -> Bool {
+  count = n.isqrt() / 5
+  system_count = 50 * count
+  relation = SetMultimap.of_pairs(common_header_pairs(count, system_count).reversed())
+  transitive_closure(relation).size
+    == system_count + count * (system_count + 1) + count * (count + system_count + 1)
 }
 
 // Each of a few teams has every person, and each person leads back, so all reach each other.
@@ -97,12 +74,10 @@ pub fn close_chain_of_cycles(n: Size) -> Bool {
   transitive_closure(relation).size == 2 * count * (count + 1)
 }
 
-fn separate_pairs(n: Size) -> List<(Int, Int)> { List.filled_by(n, at => (at, -1 - at)) }
-
 pub fn close_separate_pairs(n: Size) -> Bool { is_closed(SetMultimap.of_pairs(separate_pairs(n))) }
 
-// Each source includes every header, and those all have the same system headers.
-pub fn compose_common_header(n: Size) -> Bool {
+// Every key has every value, so all but the first of the sets that it leads to add nothing.
+pub fn compose_complete_relation(n: Size) -> Bool {
   relation = relation_where(n, (_, _) => true)
   relation.compose(relation).size == relation.size
 }
@@ -208,34 +183,13 @@ pub fn remove_each_key(n: Size) -> Bool {
   lists.is_empty() and sets.is_empty()
 }
 
-// Wires up the groups in a drawn way and order. Group g is the `width` numbers from g * width.
-fn drawn_relation(edit rng: random.Rng, width: Size, links: [(Int, Int)]) -> SetMultimap<Int, Int> {
-  var relation = SetMultimap<Int, Int>.new(), shuffled = copy links
-  rng.shuffle(edit shuffled)
-  for (source, target) in shuffled {
-    pattern = Wiring.all[rng.below(Wiring.all.size)]
-    for a in 0..width {
-      for b in 0..width {
-        if pattern.links(a, b) { relation.add(source * width + a, target * width + b) }
-      }
-    }
-  }
-
-  relation
-}
-
-fn links_among(group_count: Size) -> List<(Int, Int)> {
-  List.filled_by(group_count * group_count, at => (at / group_count, at % group_count))
-}
-
 // Whatever the relation is, and whether its starts are all one value, a few or all of them, a
 // search only needs to look at each start and each pair once.
 pub fn search_drawn_relation(n: Size, seed: Int) -> Bool {
   var rng = random.new(seed)
   width = n.isqrt()
   relation = drawn_relation(edit rng, width, links_among(3))
-  variety = [1, 5, width, 3 * width][rng.below(4)]
-  starts = List.filled_by(n, _ => rng.below(variety))
+  (starts, variety) = drawn_starts(edit rng, n, width)
   reachable(relation, starts).size == reachable(relation, List.filled_by(variety, at => at)).size
 }
 
@@ -244,8 +198,7 @@ pub fn plan_drawn_relation(n: Size, seed: Int) -> Bool {
   var rng = random.new(seed)
   width = n.isqrt()
   relation = drawn_relation(edit rng, width, rng.sample(links_among(3), 5))
-  variety = [1, 5, width, 3 * width][rng.below(4)]
-  starts = List.filled_by(n, _ => rng.below(variety))
+  (starts, _) = drawn_starts(edit rng, n, width)
   reached = reachable(relation, starts)
   planned = plan(relation, starts).sum(stage => stage.sum(part => part.values.size))
   planned == reached.union(Set.of(starts)).size
