@@ -1,5 +1,6 @@
 import multimap { ListMultimap }
-import ./samples { Color, Name }
+import ./samples { Color, Few, Name, all_few }
+import ./steps { Returned, Step }
 
 test "a key keeps its repeats, in the order they were added" {
   var headers = ListMultimap<Text, Text>.new()
@@ -47,67 +48,52 @@ test "filtering and replacing keep the order of keys, and removing a key moves t
   expect numbers.remove_key(2) == [7, 8] and numbers.keys() == [4, 3]
 }
 
-type Step =
-  | add(Name, Color)
-  | add_all(Name, List<Color>)
-  | remove(Name, Color)
-  | remove_key(Name)
-  | replace(Name, List<Color>)
-  | retain_except(List<(Name, Color)>)
-  | filter_except(List<(Name, Color)>)
-
-fn colors_of(model: [(Name, Color)], name: Name) -> List<Color> {
-  model.filter(pair => pair.0 == name).map(pair => pair.1)
+fn values_of(model: [(Few, Few)], key: Few) -> List<Few> {
+  model.filter(pair => pair.0 == key).map(pair => pair.1)
 }
 
-test "it behaves like a plain list of pairs" (steps: List<Step>) {
-  var colors = ListMultimap<Name, Color>.new(), model = List<(Name, Color)>()
-  for step in steps {
-    match step {
-      :add(name, color) => {
-        colors.add(name, color)
-        model.push((name, color))
-      }
-      :add_all(name, more) => {
-        colors.add_all(name, more)
-        model.append(more.map(color => (name, color)))
-      }
-      :remove(name, color) => {
-        expect colors.remove(name, color) == model.has((name, color))
-        if model.find((name, color)) is some(at) { model.remove(at) }
-      }
-      :remove_key(name) => {
-        expect colors.remove_key(name) == colors_of(model, name)
-        model.retain(pair => pair.0 != name)
-      }
-      :replace(name, others) => {
-        expect colors.replace(name, others) == colors_of(model, name)
-        model.retain(pair => pair.0 != name)
-        model.append(others.map(color => (name, color)))
-      }
-      :retain_except(unwanted) => {
-        colors.retain((name, color) => not unwanted.has((name, color)))
-        model.retain(pair => not unwanted.has(pair))
-      }
-      :filter_except(unwanted) => {
-        colors = colors.filter((name, color) => not unwanted.has((name, color)))
-        model.retain(pair => not unwanted.has(pair))
-      }
+fn apply_to_model(edit model: List<(Few, Few)>, step: Step<Few, Few>) -> Returned<Few> {
+  match step {
+    :add(key, value) => model.push((key, value))
+    :add_all(key, more) => model.append(more.map(value => (key, value)))
+    :remove(key, value) => {
+      at = model.find((key, value)) else return Returned { has_changed: false }
+      model.remove(at)
+      return Returned { has_changed: true }
     }
+    :remove_key(key) => return apply_to_model(edit model, :replace(key, []))
+    :replace(key, others) => {
+      values = values_of(model, key)
+      model.retain(pair => pair.0 != key)
+      model.append(others.map(value => (key, value)))
+      return Returned { values }
+    }
+    :retain_except(unwanted) | :filter_except(unwanted) =>
+      model.retain(pair => not unwanted.has(pair))
+    :sort_keys => {}
+    :sort_values => model.sort_by(pair => pair.1)
+  }
 
-    expect_same(colors, model)
+  Returned {}
+}
+
+test "a list multimap behaves like a plain list of pairs" (steps: List<Step<Few, Few>>) {
+  var lists = ListMultimap<Few, Few>.new(), model = List<(Few, Few)>()
+  for step in steps {
+    expect step.apply_to_lists(edit lists) == apply_to_model(edit model, step)
+    expect_same(lists, model)
   }
 }
 
-fn expect_same(colors: ListMultimap<Name, Color>, model: [(Name, Color)]) {
-  names = Set.of(model.map(pair => pair.0))
-  expect colors.size == model.size and colors.is_empty() == model.is_empty()
-  expect colors.key_count() == names.size and Set.of(colors.keys()) == names
-  for name in Name.all {
-    expect colors.get(name) == colors_of(model, name)
-    expect colors_of(colors.pairs(), name) == colors_of(model, name)
-    expect colors.has_key(name) == names.has(name)
-    for color in Color.all { expect colors.has(name, color) == model.has((name, color)) }
+fn expect_same(lists: ListMultimap<Few, Few>, model: [(Few, Few)]) {
+  keys = Set.of(model.map(pair => pair.0))
+  expect lists.size == model.size and lists.is_empty() == model.is_empty()
+  expect lists.key_count() == keys.size and Set.of(lists.keys()) == keys
+  for key in all_few {
+    expect lists.get(key) == values_of(model, key)
+    expect values_of(lists.pairs(), key) == values_of(model, key)
+    expect lists.has_key(key) == keys.has(key)
+    for value in all_few { expect lists.has(key, value) == model.has((key, value)) }
   }
 }
 

@@ -1,6 +1,7 @@
 // The order of keys and of a set's values, which `==` and the other models ignore.
 
 import multimap { ListMultimap, SetMultimap }
+import ./steps { Step }
 
 test "a set's last value moves into the gap that a removal leaves" {
   var numbers = SetMultimap.of_pairs([('a', 1), ('a', 2), ('a', 3), ('a', 4)])
@@ -22,17 +23,6 @@ test "the last key moves into the gap, however a key is removed" {
 // It takes three to tell moving the last one from closing the gap, and these leave room to spare.
 type Small = Int where 0 <= it < 5
 
-type Step =
-  | add(Small, Small)
-  | add_all(Small, List<Small>)
-  | remove(Small, Small)
-  | remove_key(Small)
-  | replace(Small, List<Small>)
-  | retain_except(List<(Small, Small)>)
-  | filter_except(List<(Small, Small)>)
-  | sort_keys
-  | sort_values
-
 // Either kind, as README.md describes it. It uses no Map or Set, so it can't share their order.
 type Model { is_set: Bool, groups: List<(Small, List<Small>)> = [] }
 
@@ -53,7 +43,7 @@ fn Model.put(edit self, key: Small, values: [Small]) {
   }
 }
 
-fn Model.apply(edit self, step: Step) {
+fn Model.apply(edit self, step: Step<Small, Small>) {
   match step {
     :add(key, value) => @put(key, @get(key) + [value])
     :add_all(key, more) => @put(key, @get(key) + more)
@@ -87,44 +77,29 @@ fn Model.pairs(self) -> List<(Small, Small)> {
   @groups.flat_map(((key, values)) => values.map(value => (key, value)))
 }
 
-test "a list multimap keeps the model's order" (pairs: List<(Small, Small)>, steps: List<Step>) {
+test "a list multimap keeps the model's order" (
+  pairs: List<(Small, Small)>,
+  steps: List<Step<Small, Small>>,
+) {
   var lists = ListMultimap.of_pairs(pairs), model = Model.of_pairs(false, pairs)
   expect lists.pairs() == model.pairs()
   for step in steps {
-    match step {
-      :add(key, value) => lists.add(key, value)
-      :add_all(key, more) => lists.add_all(key, more)
-      :remove(key, value) => _ = lists.remove(key, value)
-      :remove_key(key) => expect lists.remove_key(key) == model.get(key)
-      :replace(key, others) => expect lists.replace(key, others) == model.get(key)
-      :retain_except(unwanted) => lists.retain((key, value) => not unwanted.has((key, value)))
-      :filter_except(unwanted) =>
-        lists = lists.filter((key, value) => not unwanted.has((key, value)))
-      :sort_keys => lists.sort_keys()
-      :sort_values => lists.sort_values()
-    }
-
+    returned = step.apply_to_lists(edit lists)
+    if step is :remove_key(key) | :replace(key, _) { expect returned.values == model.get(key) }
     model.apply(step)
     expect lists.keys() == model.keys() and lists.pairs() == model.pairs()
   }
 }
 
-test "a set multimap keeps the model's order" (pairs: List<(Small, Small)>, steps: List<Step>) {
+test "a set multimap keeps the model's order" (
+  pairs: List<(Small, Small)>,
+  steps: List<Step<Small, Small>>,
+) {
   var sets = SetMultimap.of_pairs(pairs), model = Model.of_pairs(true, pairs)
   expect sets.pairs() == model.pairs()
   for step in steps {
-    match step {
-      :add(key, value) => _ = sets.add(key, value)
-      :add_all(key, more) => sets.add_all(key, Set.of(more))
-      :remove(key, value) => _ = sets.remove(key, value)
-      :remove_key(key) => expect sets.remove_key(key).keys() == model.get(key)
-      :replace(key, others) => expect sets.replace(key, Set.of(others)).keys() == model.get(key)
-      :retain_except(unwanted) => sets.retain((key, value) => not unwanted.has((key, value)))
-      :filter_except(unwanted) => sets = sets.filter((key, value) => not unwanted.has((key, value)))
-      :sort_keys => sets.sort_keys()
-      :sort_values => sets.sort_values()
-    }
-
+    returned = step.apply_to_sets(edit sets)
+    if step is :remove_key(key) | :replace(key, _) { expect returned.values == model.get(key) }
     model.apply(step)
     expect sets.keys() == model.keys() and sets.pairs() == model.pairs()
   }

@@ -5,7 +5,10 @@ import random
 // With so few values, random pairs often share a key or a value.
 pub type Name = ann | bob | cy
 pub type Color = red | green | blue
+pub type Few = Int where 0 <= it < 3
 pub type Node = Int where 0 <= it < 8
+
+pub const all_few: List<Few> = [0, 1, 2]
 
 // Reads pairs such as "a>b b>c", in that order.
 pub fn pairs_of(pairs: Str) -> List<(Text, Text)> {

@@ -1,5 +1,6 @@
 import multimap { SetMultimap }
-import ./samples { Color, Name }
+import ./samples { Color, Few, Name, all_few }
+import ./steps { Returned, Step }
 
 test "a pair is held once" {
   var tags = SetMultimap<Text, Text>.new()
@@ -31,61 +32,50 @@ test "a key goes with its last value" {
   expect numbers == SetMultimap.new()
 }
 
-type Step =
-  | add(Name, Color)
-  | add_all(Name, Set<Color>)
-  | remove(Name, Color)
-  | remove_key(Name)
-  | replace(Name, Set<Color>)
-  | retain_except(List<(Name, Color)>)
-  | filter_except(List<(Name, Color)>)
-
-fn colors_of(model: Set<(Name, Color)>, name: Name) -> Set<Color> {
-  Set.of(Color.all.filter(color => model.has((name, color))))
+fn values_of(model: Set<(Few, Few)>, key: Few) -> Set<Few> {
+  Set.of(all_few.filter(value => model.has((key, value))))
 }
 
-test "it behaves like a plain set of pairs" (steps: List<Step>) {
-  var colors = SetMultimap<Name, Color>.new(), model = Set<(Name, Color)>()
-  for step in steps {
-    match step {
-      :add(name, color) => expect colors.add(name, color) == model.add((name, color))
-      :add_all(name, more) => {
-        colors.add_all(name, more)
-        model.extend(more.map(color => (name, color)))
-      }
-      :remove(name, color) => expect colors.remove(name, color) == model.swap_remove((name, color))
-      :remove_key(name) => {
-        expect colors.remove_key(name) == colors_of(model, name)
-        model.retain(pair => pair.0 != name)
-      }
-      :replace(name, others) => {
-        expect colors.replace(name, others) == colors_of(model, name)
-        model.retain(pair => pair.0 != name)
-        model.extend(others.map(color => (name, color)))
-      }
-      :retain_except(unwanted) => {
-        colors.retain((name, color) => not unwanted.has((name, color)))
-        model.retain(pair => not unwanted.has(pair))
-      }
-      :filter_except(unwanted) => {
-        colors = colors.filter((name, color) => not unwanted.has((name, color)))
-        model.retain(pair => not unwanted.has(pair))
-      }
+fn apply_to_model(edit model: Set<(Few, Few)>, step: Step<Few, Few>) -> Returned<Few> {
+  match step {
+    :add(key, value) => return Returned { has_changed: model.add((key, value)) }
+    :add_all(key, more) => model.extend(more.map(value => (key, value)))
+    :remove(key, value) => return Returned { has_changed: model.swap_remove((key, value)) }
+    :remove_key(key) => return apply_to_model(edit model, :replace(key, []))
+    :replace(key, others) => {
+      values = values_of(model, key).keys()
+      model.retain(pair => pair.0 != key)
+      model.extend(others.map(value => (key, value)))
+      return Returned { values }
     }
+    :retain_except(unwanted) | :filter_except(unwanted) =>
+      model.retain(pair => not unwanted.has(pair))
+    :sort_keys | :sort_values => {}
+  }
 
-    expect_same(colors, model)
+  Returned {}
+}
+
+test "a set multimap behaves like a plain set of pairs" (steps: List<Step<Few, Few>>) {
+  var sets = SetMultimap<Few, Few>.new(), model = Set<(Few, Few)>()
+  for step in steps {
+    returned = step.apply_to_sets(edit sets)
+    expected = apply_to_model(edit model, step)
+    expect returned.has_changed == expected.has_changed
+    expect Set.of(returned.values) == Set.of(expected.values)
+    expect_same(sets, model)
   }
 }
 
-fn expect_same(colors: SetMultimap<Name, Color>, model: Set<(Name, Color)>) {
-  names = Set.of(model.map(pair => pair.0))
-  expect colors.size == model.size and colors.is_empty() == model.is_empty()
-  expect colors.pairs().size == model.size and Set.of(colors.pairs()) == model
-  expect colors.key_count() == names.size and Set.of(colors.keys()) == names
-  for name in Name.all {
-    expect colors.get(name) == colors_of(model, name)
-    expect colors.has_key(name) == names.has(name)
-    for color in Color.all { expect colors.has(name, color) == model.has((name, color)) }
+fn expect_same(sets: SetMultimap<Few, Few>, model: Set<(Few, Few)>) {
+  keys = Set.of(model.map(pair => pair.0))
+  expect sets.size == model.size and sets.is_empty() == model.is_empty()
+  expect sets.pairs().size == model.size and Set.of(sets.pairs()) == model
+  expect sets.key_count() == keys.size and Set.of(sets.keys()) == keys
+  for key in all_few {
+    expect sets.get(key) == values_of(model, key)
+    expect sets.has_key(key) == keys.has(key)
+    for value in all_few { expect sets.has(key, value) == model.has((key, value)) }
   }
 }
 

@@ -11,6 +11,29 @@ test "keys are sorted by their own type's order, and their values stay as they w
   expect changes.pairs() == [(older, 'b'), (newer, 'z'), (newer, 'a')]
 }
 
+data Label { text: Text }
+
+test "no call but a sort needs the keys or the values to have an order" {
+  (a, b) = (Label { text: "a" }, Label { text: "b" })
+  var lists = ListMultimap.of_pairs([(a, b)]), sets = SetMultimap.of_pairs([(a, b)])
+  lists.add(b, a)
+  lists.add_all(b, [b])
+  lists.replace(a, lists.remove_key(b))
+  lists.retain((_, _) => true)
+  expect lists.remove(a, a) and lists.has(a, b) and lists.has_key(a) and not lists.is_empty()
+  expect lists.get(a) == [b] and lists.keys() == [a] and lists.key_count() == 1
+  expect lists.filter((_, _) => true).compose(lists.inverted()).pairs() == [(a, a)]
+
+  sets.add(b, a)
+  sets.add_all(b, Set.of([b]))
+  sets.replace(a, sets.remove_key(b))
+  sets.retain((_, _) => true)
+  expect sets.remove(a, a) and sets.has(a, b) and sets.has_key(a) and not sets.is_empty()
+  expect sets.get(a) == Set.of([b]) and sets.keys() == [a] and sets.key_count() == 1
+  expect sets.filter((_, _) => true).compose(sets.inverted()).pairs() == [(a, a)]
+  expect lists.to_set_multimap() == sets and sets.to_list_multimap() == lists
+}
+
 test "what's added after sorting still goes at the end" {
   pairs: List<(Char, Int)> = [('c', 2), ('a', 3), ('a', 1)]
   var lists = ListMultimap.of_pairs(pairs), sets = SetMultimap.of_pairs(pairs)
