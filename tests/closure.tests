@@ -1,5 +1,6 @@
 import multimap { SetMultimap, cycles, reachable, transitive_closure }
-import ./samples { Node, relation_of, sparse_case }
+import ./notation { relation_of }
+import ./samples { Node, sparse_case }
 
 test "a key is paired with itself only if it's on a cycle" {
   links = SetMultimap.of_pairs([('a', 'b'), ('b', 'c'), ('c', 'b'), ('c', 'd'), ('e', 'e')])

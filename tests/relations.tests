@@ -1,6 +1,7 @@
 import multimap { ListMultimap, SetMultimap }
 import random
-import ./samples { Color, Name, lists_of, relation_of }
+import ./notation { lists_of, relation_of }
+import ./samples { Color, Name }
 
 test "an inverted list has the keys in their order, once for each repeat" {
   likes = ListMultimap.of_pairs([('b', 1), ('a', 2), ('a', 1), ('b', 1)])

@@ -1,6 +1,7 @@
 // Types and relations that several tests use.
-import multimap { ListMultimap, SetMultimap }
+import multimap { SetMultimap }
 import random
+import ./notation { relation_of }
 
 // With so few values, random pairs often share a key or a value.
 pub type Name = ann | bob | cy
@@ -9,18 +10,6 @@ pub type Few = Int where 0 <= it < 3
 pub type Node = Int where 0 <= it < 8
 
 pub const all_few: List<Few> = [0, 1, 2]
-
-// Reads pairs such as "a>b b>c", in that order.
-pub fn pairs_of(pairs: Str) -> List<(Text, Text)> {
-  pairs.words().map(pair => {
-    (key, value) = pair.cut('>')
-    (copy key, copy (value else panic("a pair has a >")))
-  })
-}
-
-pub fn relation_of(pairs: Str) -> SetMultimap<Text, Text> { SetMultimap.of_pairs(pairs_of(pairs)) }
-
-pub fn lists_of(pairs: Str) -> ListMultimap<Text, Text> { ListMultimap.of_pairs(pairs_of(pairs)) }
 
 pub fn project() -> SetMultimap<Text, Text> {
   relation_of(
