@@ -1,6 +1,6 @@
 import multimap { SetMultimap, cycles, reachable, transitive_closure }
 import ./notation { relation_of }
-import ./samples { Node, sparse_case }
+import ./samples { Node, chain_of, small_relations, sparse_case }
 
 test "a key is paired with itself only if it's on a cycle" {
   links = SetMultimap.of_pairs([('a', 'b'), ('b', 'c'), ('c', 'b'), ('c', 'd'), ('e', 'e')])
@@ -27,12 +27,11 @@ test "a start is only reached if a start leads to it" {
 }
 
 test "a long chain doesn't run out of stack" {
-  chain = SetMultimap.of_pairs(List.filled_by(100_000, n => (n, n + 1)))
-  expect reachable(chain, [0]).size == 100_000
+  expect reachable(chain_of(100_000), [0]).size == 100_000
 }
 
 // Joins two pairs into a third, until that adds nothing.
-fn plain_closure(pairs: [(Node, Node)]) -> Set<(Node, Node)> {
+fn plain_closure<T: Key + Copy + Owned>(pairs: [(T, T)]) -> Set<(T, T)> {
   var closure = Set.of(pairs)
   loop {
     before = closure.keys()
@@ -46,7 +45,7 @@ fn plain_closure(pairs: [(Node, Node)]) -> Set<(Node, Node)> {
   }
 }
 
-fn expect_exact_closure(pairs: [(Node, Node)]) {
+fn expect_exact_closure<T: Key + Copy + Owned>(pairs: [(T, T)]) {
   relation = SetMultimap.of_pairs(copy pairs)
   closure = transitive_closure(relation)
   expect closure == SetMultimap.of_pairs(plain_closure(pairs).keys())
@@ -58,15 +57,8 @@ test "the closure matches a plain one, and is already closed" (pairs: List<(Node
   expect_exact_closure(pairs)
 }
 
-test "so does the closure of every relation on three values" {
-  for bits in 0..1 << 9 {
-    var pairs = List<(Node, Node)>()
-    for at in 0..9 {
-      if (bits >> at) & 1 == 1 { pairs.push((at / 3, at % 3)) }
-    }
-
-    expect_exact_closure(pairs)
-  }
+test "the closure of every relation on three values matches a plain one" {
+  for relation in small_relations() { expect_exact_closure(relation.pairs()) }
 }
 
 test "a search matches the plain closure" (pairs: List<(Node, Node)>, starts: List<Node>) {

@@ -110,7 +110,7 @@ test "plans with a limit match a plain model" (pairs: List<(Node, Node)>, starts
   expect_plain_limits(numbered(pairs), starts.map(start => Int(start)))
 }
 
-test "so do a sparse relation's plans with a limit" (seed: Int) {
+test "a sparse relation's plans with a limit match a plain model" (seed: Int) {
   (relation, starts) = sparse_case(seed)
   expect_plain_limits(relation, starts)
   expect_plain_limits(relation, List.filled_by(sparse_size, n => n))

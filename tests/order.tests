@@ -1,6 +1,7 @@
 // The order of keys and of a set's values, which `==` and the other models ignore.
 
 import multimap { ListMultimap, SetMultimap }
+import ./compose_model { plain_compose }
 import ./steps { Step }
 
 test "a set's last value moves into the gap that a removal leaves" {
@@ -114,16 +115,15 @@ test "inverting goes through the pairs in order" (pairs: List<(Small, Small)>) {
 
 fn turned(pairs: [(Small, Small)]) -> List<(Small, Small)> { pairs.map(((a, b)) => (b, a)) }
 
-test "so does composing" (first: List<(Small, Small)>, second: List<(Small, Small)>) {
+test "composing goes through the pairs in order" (
+  first: List<(Small, Small)>,
+  second: List<(Small, Small)>,
+) {
   lists = ListMultimap.of_pairs(first).compose(ListMultimap.of_pairs(second))
   sets = SetMultimap.of_pairs(first).compose(SetMultimap.of_pairs(second))
-  expect lists.pairs() == joined(false, first, second)
-  expect sets.pairs() == joined(true, first, second)
-}
-
-fn joined(is_set: Bool, first: [(Small, Small)], second: [(Small, Small)]) -> List<(Small, Small)> {
-  next = Model.of_pairs(is_set, second)
-  pairs = Model.of_pairs(is_set, first).pairs()
-  routes = pairs.flat_map(((key, value)) => next.get(value).map(end => (key, end)))
-  Model.of_pairs(is_set, routes).pairs()
+  for (is_set, composed) in [(false, lists.pairs()), (true, sets.pairs())] {
+    routes =
+      plain_compose(Model.of_pairs(is_set, first).pairs(), Model.of_pairs(is_set, second).pairs())
+    expect composed == Model.of_pairs(is_set, routes).pairs()
+  }
 }

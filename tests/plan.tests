@@ -88,12 +88,12 @@ test "plans and cycles match a plain model" (pairs: List<(Node, Node)>, starts: 
   expect_plain_answers(numbered(pairs), starts.map(start => Int(start)))
 }
 
-test "so do those of a sparse relation" (seed: Int) {
+test "a sparse relation's plans and cycles match a plain model" (seed: Int) {
   (relation, starts) = sparse_case(seed)
   expect_plain_answers(relation, starts)
 }
 
-test "so do those of every relation on three values" {
+test "the plans and cycles of every relation on three values match a plain model" {
   starts: List<Int> = each([0], [2, 0], [1, 2, 0])
   for relation in small_relations() { expect_plain_answers(relation, starts) }
 }

@@ -1,5 +1,6 @@
 import multimap { ListMultimap, SetMultimap }
 import random
+import ./compose_model { plain_compose }
 import ./notation { lists_of, relation_of }
 import ./samples { Color, Name }
 
@@ -43,13 +44,7 @@ test "a list multimap composed with itself keeps its repeats, until it's convert
 }
 
 test "composing joins the pairs" (first: List<(Name, Color)>, second: List<(Color, Bool)>) {
-  var joined = List<(Name, Bool)>()
-  for (name, color) in first {
-    for (other, flag) in second {
-      if color == other { joined.push((name, flag)) }
-    }
-  }
-
+  joined = plain_compose(first, second)
   lists = ListMultimap.of_pairs(first).compose(ListMultimap.of_pairs(second))
   expect lists == ListMultimap.of_pairs(joined)
   sets = SetMultimap.of_pairs(first).compose(SetMultimap.of_pairs(second))
@@ -63,17 +58,9 @@ test "composing sets that are equal keeps the order of each" {
     == relation_of("a>x a>y a>z a>w b>y b>x b>z b>w c>y c>x").pairs()
 }
 
-// Adds a pair for each route through the two, in order.
-fn every_route(
-  first: SetMultimap<Int, Int>,
-  second: SetMultimap<Int, Int>,
-) -> SetMultimap<Int, Int> {
-  var composed = SetMultimap<Int, Int>.new()
-  for (key, value) in first.pairs() {
-    for end in second.get(value) { composed.add(key, end) }
-  }
-
-  composed
+fn expect_plain_order(first: SetMultimap<Int, Int>, second: SetMultimap<Int, Int>) {
+  routes = plain_compose(first.pairs(), second.pairs())
+  expect first.compose(second).pairs() == SetMultimap.of_pairs(routes).pairs()
 }
 
 // Composing only takes its short cuts on large sets that overlap many times, which generated lists
@@ -91,10 +78,10 @@ test "composing sets that often overlap keeps every pair and the order" (seed: I
   }
 
   for _ in 0..200 { first.add(rng.below(40), rng.below(9)) }
-  expect first.compose(second).pairs() == every_route(first, second).pairs()
+  expect_plain_order(first, second)
 }
 
-test "so does composing small sets that overlap after far larger ones" {
+test "composing small sets that overlap after far larger ones keeps every pair and the order" {
   var first = SetMultimap<Int, Int>.new(), second = SetMultimap<Int, Int>.new()
   for key, size in [2000, 2001, 20, 21] {
     second.add_all(key, Set.of(List.filled_by(size, at => at - key)))
@@ -102,7 +89,7 @@ test "so does composing small sets that overlap after far larger ones" {
 
   for key in 0..20 { first.add_all(key, Set.of([0, 1])) }
   for key in 20..40 { first.add_all(key, Set.of([2, 3, 1])) }
-  expect first.compose(second).pairs() == every_route(first, second).pairs()
+  expect_plain_order(first, second)
 }
 
 // The sizes lie around the least that's compared as bits, and around the end of a word of bits.

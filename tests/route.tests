@@ -79,12 +79,12 @@ test "routes match a plain search" (pairs: List<(Node, Node)>, starts: List<Node
   expect_plain_routes(numbered(pairs), starts.map(start => Int(start)))
 }
 
-test "so do the routes in a sparse relation" (seed: Int) {
+test "the routes in a sparse relation match a plain search" (seed: Int) {
   (relation, starts) = sparse_case(seed)
   expect_plain_routes(relation, starts)
 }
 
-test "so do the routes in every relation on three values" {
+test "the routes in every relation on three values match a plain search" {
   starts: List<Int> = each([0], [2, 0], [1, 2, 0])
   for relation in small_relations() { expect_plain_routes(relation, starts) }
 }

@@ -74,7 +74,7 @@ test "values that tie stay in their order" {
   expect bits_of(readings.get('a')) == bits_of([-1.0, -0.0, 0.0, 0.0, 1.0])
 }
 
-test "they do in a long list too" (signs: List<Bool>) {
+test "values that tie stay in their order in a long list" (signs: List<Bool>) {
   zeros = List.filled(50, signs).flat_map(part => part.map(sign => if sign { -0.0 } else { 0.0 }))
   var readings = ListMultimap<Char, F64>.new()
   for zero in zeros { readings.add_all('a', [1.0, zero]) }
