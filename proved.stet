@@ -2,26 +2,9 @@
 import ./multimap { ListMultimap, SetMultimap }
 
 // The claims of a function that takes a closure are only proved for the closures that it's given.
-// These ones can't fail.
-
-pub fn list_by_size(words: [Text]) -> ListMultimap<Int, Text> {
-  ListMultimap.group_by(words, word => word.size)
-}
-
-pub fn filter_longer_in_list(words: ListMultimap<Int, Text>) -> ListMultimap<Int, Text> {
-  words.filter((size, word) => word.size > size)
-}
-
-pub fn set_by_size(words: [Text]) -> SetMultimap<Int, Text> {
-  SetMultimap.group_by(words, word => word.size)
-}
-
-pub fn filter_longer_in_set(words: SetMultimap<Int, Text>) -> SetMultimap<Int, Text> {
-  words.filter((size, word) => word.size > size)
-}
-
-// One call only asks its closure about so many things, so a table of answers can stand for any
-// closure that keeps no state. These are proved for every table. A missing answer is a failure.
+// But one call only asks about so many things, so a table of answers can stand for any closure that
+// keeps no state. These are proved for every table. A missing answer is a failure, so a table that
+// has every answer stands for a closure that can't fail.
 
 pub data Missing { word: Text }
 
@@ -63,16 +46,6 @@ pub fn retain_list_by_table(edit words: ListMultimap<Int, Text>, wanted: Set<(In
 
 pub fn retain_set_by_table(edit words: SetMultimap<Int, Text>, wanted: Set<(Int, Text)>) {
   words.retain((key, word) => wanted.has((key, word)))
-}
-
-// These have no claims of their own, but have to keep their types': no key is left without values.
-
-pub fn count_words(text: Str) -> Size {
-  ListMultimap.group_iterator_by(text.words(), word => word.size).size
-}
-
-pub fn count_distinct_words(text: Str) -> Size {
-  SetMultimap.group_iterator_by(text.words(), word => word.size).size
 }
 
 // This stands for any iterator that stops. It yields some words, and then either ends or fails.
@@ -120,6 +93,17 @@ pub fn set_from_feed(words: [Text], breaks: Bool, keys: Map<Text, Int>) -> SetMu
 
   feed = Feed { words: copy words, at: 0, breaks }
   SetMultimap.group_iterator_by(feed, word => keys.get(word) else fail Missing { word })
+}
+
+// A Feed yields Text that it owns. These two add the only proofs for values that are borrowed: that
+// `add` keeps its claims for a Str, and that grouping them leaves no key without values.
+
+pub fn count_words(text: Str) -> Size {
+  ListMultimap.group_iterator_by(text.words(), word => word.size).size
+}
+
+pub fn count_distinct_words(text: Str) -> Size {
+  SetMultimap.group_iterator_by(text.words(), word => word.size).size
 }
 
 // The laws below, and many tests, rely on `==` to notice a difference.
