@@ -128,10 +128,7 @@ pub fn ListMultimap.pairs<K, V: Copy>(self) -> List<(K, V)> {
 // Puts a value after the key's others.
 pub fn ListMultimap.add(edit self, key: K, take value: V) {
   claim identical(@get(key), (old self).get(key) + [old value])
-  claim every other: K {
-    other == key or identical(@get(other), (old self).get(other))
-  }
-
+  claim @differs_only_at(old self, key)
   claim identical(@keys(), keys_after((old self).keys(), key, @has_key(key)))
 
   @groups.get_or_insert(key, []).push(value)
@@ -141,10 +138,7 @@ pub fn ListMultimap.add(edit self, key: K, take value: V) {
 // Puts the values after the key's others. If there are none, the key isn't added.
 pub fn ListMultimap.add_all(edit self, key: K, take values: List<V>) {
   claim identical(@get(key), (old self).get(key) + old values)
-  claim every other: K {
-    other == key or identical(@get(other), (old self).get(other))
-  }
-
+  claim @differs_only_at(old self, key)
   claim identical(@keys(), keys_after((old self).keys(), key, @has_key(key)))
 
   if values.is_empty() { return }
@@ -162,10 +156,7 @@ pub fn ListMultimap.remove<K, V: Equal>(edit self, key: K, value: V) -> ignorabl
     @get(key),
     if before.find(value) is some(at) { before.without(at) } else { before },
   )
-  claim every other: K {
-    other == key or identical(@get(other), (old self).get(other))
-  }
-
+  claim @differs_only_at(old self, key)
   claim identical(@keys(), keys_after((old self).keys(), key, @has_key(key)))
 
   edit values = @groups.get(key) else return false
@@ -180,10 +171,7 @@ pub fn ListMultimap.remove<K, V: Equal>(edit self, key: K, value: V) -> ignorabl
 // retain where that order has to be kept.
 pub fn ListMultimap.remove_key(edit self, key: K) -> ignorable List<V> {
   claim identical(result, (old self).get(key)) and @get(key).size == 0
-  claim every other: K {
-    other == key or identical(@get(other), (old self).get(other))
-  }
-
+  claim @differs_only_at(old self, key)
   claim identical(@keys(), keys_after((old self).keys(), key, @has_key(key)))
 
   values = @groups.swap_remove(key) else return []
@@ -195,10 +183,7 @@ pub fn ListMultimap.remove_key(edit self, key: K) -> ignorable List<V> {
 // there are no values, which removes it.
 pub fn ListMultimap.replace(edit self, key: K, take values: List<V>) -> ignorable List<V> {
   claim identical(result, (old self).get(key)) and identical(@get(key), old values)
-  claim every other: K {
-    other == key or identical(@get(other), (old self).get(other))
-  }
-
+  claim @differs_only_at(old self, key)
   claim identical(@keys(), keys_after((old self).keys(), key, @has_key(key)))
 
   if values.is_empty() { return @remove_key(key) }
@@ -233,17 +218,9 @@ pub fn ListMultimap.retain(edit self, should_keep: fn(K, V) -> Bool) {
     @size += values.size
   }
 
-  spec entries = @groups.entry_list()
+  spec filtered = @groups
   @groups.retain((_, values) => not values.is_empty())
-  prove every entry in entries { @has_key(entry.key) == (entry.value.size > 0) }
-  prove identical(@keys(), entries.filter(entry => entry.value.size > 0).map(entry => entry.key))
-  proof filter_before_map(
-    entries,
-    entry => entry.key,
-    entry => entry.value.size > 0,
-    key => @has_key(key),
-  )
-  prove identical((old self).keys(), entries.map(entry => entry.key))
+  proof dropping_keeps_key_order(filtered, @groups, values => values.size > 0, key => @has_key(key))
 }
 
 // Returns a copy with only the pairs that pass the test. It stops at the test's first failure.
@@ -283,4 +260,9 @@ pub fn ListMultimap.filter<K, V: Copy, E>(
 // The values that the pairs have for one key, in order.
 spec fn values_under<K: Equal + Exact, V: Exact>(pairs: [(K, V)], key: K) -> [V] {
   pairs.filter(pair => pair.0 == key).map(pair => pair.1)
+}
+
+// Whether every other key has the values that it had before, in the same order.
+spec fn ListMultimap.differs_only_at(self, before: ListMultimap<K, V>, key: K) -> Bool {
+  every other: K { other == key or identical(@get(other), before.get(other)) }
 }

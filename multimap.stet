@@ -23,6 +23,7 @@ part plan
 part limit
 part proofs/equality
 part proofs/retain
+part proofs/sorting
 part proofs/reaching
 part proofs/search
 part proofs/overlaps

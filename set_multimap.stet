@@ -143,9 +143,7 @@ pub fn SetMultimap.add(edit self, key: K, take value: V) -> ignorable Bool {
 
   claim identical(@keys(), keys_after((old self).keys(), key, @has_key(key)))
   claim identical(@get(key).keys(), with_arrival((old self).get(key).keys(), old value))
-  claim every other: K {
-    other == key or identical(@get(other), (old self).get(other))
-  }
+  claim @differs_only_at(old self, key)
 
   is_new = @groups.get_or_insert(key, Set()).put(value)
   if is_new { @size += 1 }
@@ -163,9 +161,7 @@ pub fn SetMultimap.add_all(edit self, key: K, take values: Set<V>) {
   claim identical(@keys(), keys_after((old self).keys(), key, @has_key(key)))
   claim (old self).get(key).keys().is_prefix_of(@get(key).keys())
   claim if not (old self).has_key(key) { identical(@get(key).keys(), (old values).keys()) }
-  claim every other: K {
-    other == key or identical(@get(other), (old self).get(other))
-  }
+  claim @differs_only_at(old self, key)
 
   if values.is_empty() { return }
   if edit @groups.get(key) is some(present) {
@@ -190,9 +186,7 @@ pub fn SetMultimap.remove(edit self, key: K, value: V) -> ignorable Bool {
 
   claim identical(@keys(), keys_after((old self).keys(), key, @has_key(key)))
   claim identical(@get(key).keys(), with_gap_filled((old self).get(key).keys(), value))
-  claim every other: K {
-    other == key or identical(@get(other), (old self).get(other))
-  }
+  claim @differs_only_at(old self, key)
 
   edit values = @groups.get(key) else return false
   if not values.swap_remove(value) { return false }
@@ -210,9 +204,7 @@ pub fn SetMultimap.remove_key(edit self, key: K) -> ignorable Set<V> {
   }
 
   claim identical(@keys(), keys_after((old self).keys(), key, @has_key(key)))
-  claim every other: K {
-    other == key or identical(@get(other), (old self).get(other))
-  }
+  claim @differs_only_at(old self, key)
 
   values = @groups.swap_remove(key) else return Set()
   @size -= values.size
@@ -231,9 +223,7 @@ pub fn SetMultimap.replace(edit self, key: K, take values: Set<V>) -> ignorable 
 
   claim identical(@keys(), keys_after((old self).keys(), key, @has_key(key)))
   claim identical(@get(key).keys(), (old values).keys())
-  claim every other: K {
-    other == key or identical(@get(other), (old self).get(other))
-  }
+  claim @differs_only_at(old self, key)
 
   if values.is_empty() { return @remove_key(key) }
   @size += values.size
@@ -266,17 +256,9 @@ pub fn SetMultimap.retain(edit self, should_keep: fn(K, V) -> Bool) {
     @size += values.size
   }
 
-  spec entries = @groups.entry_list()
+  spec filtered = @groups
   @groups.retain((_, values) => not values.is_empty())
-  prove every entry in entries { @has_key(entry.key) == (entry.value.size > 0) }
-  prove identical(@keys(), entries.filter(entry => entry.value.size > 0).map(entry => entry.key))
-  proof filter_before_map(
-    entries,
-    entry => entry.key,
-    entry => entry.value.size > 0,
-    key => @has_key(key),
-  )
-  prove identical((old self).keys(), entries.map(entry => entry.key))
+  proof dropping_keeps_key_order(filtered, @groups, values => values.size > 0, key => @has_key(key))
 }
 
 // Returns a copy with only the pairs that pass the test. It stops at the test's first failure.
@@ -322,4 +304,9 @@ pub fn SetMultimap.filter<K, V, E>(self, should_keep: fn(K, V) -> Bool fails E) 
   }
 
   kept
+}
+
+// Whether every other key has the values that it had before, in the same order.
+spec fn SetMultimap.differs_only_at(self, before: SetMultimap<K, V>, key: K) -> Bool {
+  every other: K { other == key or identical(@get(other), before.get(other)) }
 }

@@ -14,13 +14,7 @@ pub fn ListMultimap.sort_keys<K: Ordered, V>(edit self) {
     invariant identical(sorted.keys(), keys[..at])
     invariant every k: K { @has_key(k) == keys[at..].has(k) }
 
-    // Each key comes up once, so it's new to the sorted multimap and leaves the rest to come.
-    proof {
-      prove keys.count_of(key) == 1
-      prove not keys[..at].has(key) and not keys[at + 1..].has(key)
-      prove identical(with_arrival(sorted.keys(), key), keys[..at + 1])
-    }
-
+    proof key_comes_up_once(keys, at)
     sorted.add_all(key, @remove_key(key))
     prove sorted.has_key(key)
   }
@@ -55,13 +49,7 @@ pub fn SetMultimap.sort_keys<K: Ordered, V>(edit self) {
       identical(sorted.get(k).keys() + @get(k).keys(), (old self).get(k).keys())
     }
 
-    // Each key comes up once, so it's new to the sorted multimap and leaves the rest to come.
-    proof {
-      prove keys.count_of(key) == 1
-      prove not keys[..at].has(key) and not keys[at + 1..].has(key)
-      prove identical(with_arrival(sorted.keys(), key), keys[..at + 1])
-    }
-
+    proof key_comes_up_once(keys, at)
     sorted.add_all(key, @remove_key(key))
     prove sorted.has_key(key)
   }

@@ -2,6 +2,25 @@
 
 part of multimap
 
+// Dropping the entries that have no values leaves the other keys in their order.
+proof fn dropping_keeps_key_order<K: Key + Copy + Owned, Values>(
+  before: Map<K, Values>,
+  after: Map<K, Values>,
+  has_values: fn(Values) -> Bool,
+  is_left: fn(K) -> Bool,
+) {
+  spec entries = before.entry_list()
+
+  require identical(after.entry_list(), entries.filter(entry => has_values(entry.value)))
+  require every entry in entries { is_left(entry.key) == has_values(entry.value) }
+
+  claim identical(after.keys(), before.keys().filter(is_left))
+
+  filter_before_map(entries, entry => entry.key, entry => has_values(entry.value), is_left)
+  prove identical(before.keys(), entries.map(entry => entry.key))
+  prove identical(after.keys(), after.entry_list().map(entry => entry.key))
+}
+
 // A list can be filtered before it's mapped or afterward, if the two tests agree.
 proof fn filter_before_map<T: Exact, U: Exact>(
   items: [T],
