@@ -78,6 +78,8 @@ fn Components.depths(self, links: [List<Size>]) -> List<Size> {
     for done, node in nodes {
       for at, target in links[node] {
         invariant depths.size == @members.size and are_tight(links, @labels, depths, label)
+
+        // The components that are done still come before all that they link to.
         invariant every x, own in @labels {
           own <= label or is_before_all(@labels, depths, x, links[x])
         }

@@ -149,7 +149,6 @@ proof fn cut_is_unique<T: Key + Copy + Owned>(
   claim identical(a, b)
   decreases a.size
 
-  if b.size > 0 { prove identical(all_parts(b), b[0] + all_parts(b[1..])) }
   if a.size > 0 and b.size > 0 {
     first_stage_is_longest(relation, a, b, limit)
     first_stage_is_longest(relation, b, a, limit)

@@ -17,8 +17,6 @@ proof fn dropping_keeps_key_order<K: Key + Copy + Owned, Values>(
   claim identical(after.keys(), before.keys().filter(is_left))
 
   filter_before_map(entries, entry => entry.key, entry => has_values(entry.value), is_left)
-  prove identical(before.keys(), entries.map(entry => entry.key))
-  prove identical(after.keys(), after.entry_list().map(entry => entry.key))
 }
 
 // A list can be filtered before it's mapped or afterward, if the two tests agree.
