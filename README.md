@@ -1,9 +1,14 @@
 # multimap
-A Stet package of maps from a key to many values. A `ListMultimap<K, V>` keeps repeats and the order they were added in. A `SetMultimap<K, V>` holds each pair once, so it serves as a relation. In both, a key is present exactly when it has a value.
+This Stet package is for programs that keep several values under one key. A web server can keep repeated headers in it. A build tool can use it to find everything that a changed file affects, and to plan the rebuild.
 
-Add it to your project, giving the path of this folder:
+There are two kinds of multimap. A `ListMultimap<K, V>` keeps repeats, and the order that its values were added in. A `SetMultimap<K, V>` holds each pair of a key and a value once, so it serves as a relation, such as "includes". In both, a key is present exactly when it has a value, so you never have to clear away an empty list or set.
+
+## Getting started
+Add the package to your project, giving the path of this folder:
 
     stet add ../multimap local/multimap
+
+Then put this in your project's src/main.stet, and run it with `stet run`.
 
 ```stet
 import local/multimap { ListMultimap, SetMultimap }
@@ -23,10 +28,46 @@ fn main() {
 }
 ```
 
-demo/main.stet is a longer program to start from.
+The program does three things, and its comments show what it prints.
+1. It adds two values under the key "via", and `get` gives them back in that order.
+2. It groups some words by their size, so the key 2 has "to" and "be".
+3. It records that main.c includes app.h, which includes net.h. Inverting turns those pairs around, so that each file has the files that include it. The transitive closure then follows the pairs as far as they go, which shows that a change to net.h affects both of the others. A set multimap's `get` gives a Set, and `keys()` lists what's in that.
+
+For a longer program to start from, see demo/main.stet.
+
+## Calls
+A key can be of any type that a Map's key can, as long as it holds no borrow, so use Text and not Str. A set's values have to be usable as keys too. A list's can be anything, though some calls have to copy or compare them, or use them as keys. Only sorting needs `<`.
+
+| Both kinds have | What it does |
+|-|-|
+| `new()`, `of_pairs(pairs)` | Makes a multimap. |
+| `group_by(items, key_of)`, `group_iterator_by(items, key_of)` | Groups a list, an array or a slice, or what an iterator yields. |
+| `get(key)` | Lends the key's values, as a slice or a Set. That's empty if the key is absent. |
+| `has(key, value)`, `has_key(key)`, `is_empty()` | Looks for a pair, a key or anything at all. |
+| `size`, `key_count()` | Counts the pairs or the keys. |
+| `groups`, `keys()`, `pairs()` | `for key, values in m.groups` visits everything in place. The other two make copies. |
+| `add(key, value)`, `add_all(key, values)` | Adds a value, or a List or Set of them. A set's `add` says whether the pair is new. |
+| `remove(key, value)` | Removes a pair, and says whether it was there. A list loses only the first. |
+| `remove_key(key)`, `replace(key, values)` | Takes out a key's values and returns them. `replace` puts others in. |
+| `retain(should_keep)`, `filter(should_keep)` | Keeps the pairs that pass a test, in place or in a copy. |
+| `sort_keys()`, `sort_values()` | Puts what's there now in order. |
+| `inverted()` | Turns every pair around. |
+| `a.compose(b)` | Follows `a` and then `b`, which is of the same kind. |
+
+| Also | What it does |
+|-|-|
+| `lists.to_set_multimap()`, `sets.to_list_multimap()` | Converts between the kinds. A set keeps the first of each repeat. |
+| `multimap.transitive_closure(relation)` | Pairs each key with all that it reaches in one or more steps. |
+| `multimap.reachable(relation, starts)` | Returns what just these keys reach, without building the closure. |
+| `multimap.plan(relation, starts)` | Puts the starts and all that they reach in stages, as the next section shows. |
+| `multimap.plan_with_limit(relation, starts, limit)` | Does the same, with at most `limit` parts in a stage. |
+| `multimap.cycles(relation)` | Returns the values of every part of the whole relation that's a cycle. |
+| `multimap.shortest_route(relation, starts, goal)` | Returns a shortest route from a start to the goal, with both ends, or none. It has at least one step, even if the goal is a start. |
+
+To group a Set or a range, make a list of it first: `group_by(set.keys(), key_of)`, or for `low..high`, `group_by(List.filled_by(high - low, at => low + at), key_of)`.
 
 ## Planning a rebuild
-Here a pair (a, b) means that a change to a affects b.
+`plan` works out what to rebuild after a change, and in what order. Give it a relation in which a pair (a, b) means that a change to a affects b, and the values that changed, which are called the starts. To explain why something has to be rebuilt, `shortest_route` finds how the change gets to it.
 
 ```stet
 import local/multimap { SetMultimap }
@@ -83,37 +124,6 @@ fn main() {
 - A part never shares a stage with one that affects it. The stage ends before that part, even if there's room. So if docs affected server too, the plan above would end with "docs", and then "server".
 - A limit below 1 fails with `LimitTooSmall`, even with no starts.
 
-## Calls
-A key can be of any type that a Map's key can, as long as it holds no borrow, so use Text and not Str. A set's values have to be usable as keys too. A list's can be anything, though some calls have to copy or compare them, or use them as keys. Only sorting needs `<`.
-
-| Both kinds have | What it does |
-|-|-|
-| `new()`, `of_pairs(pairs)` | Makes a multimap. |
-| `group_by(items, key_of)`, `group_iterator_by(items, key_of)` | Groups a list, an array or a slice, or what an iterator yields. |
-| `get(key)` | Lends the key's values, as a slice or a Set. That's empty if the key is absent. |
-| `has(key, value)`, `has_key(key)`, `is_empty()` | Looks for a pair, a key or anything at all. |
-| `size`, `key_count()` | Counts the pairs or the keys. |
-| `groups`, `keys()`, `pairs()` | `for key, values in m.groups` visits everything in place. The other two make copies. |
-| `add(key, value)`, `add_all(key, values)` | Adds a value, or a List or Set of them. A set's `add` says whether the pair is new. |
-| `remove(key, value)` | Removes a pair, and says whether it was there. A list loses only the first. |
-| `remove_key(key)`, `replace(key, values)` | Takes out a key's values and returns them. `replace` puts others in. |
-| `retain(should_keep)`, `filter(should_keep)` | Keeps the pairs that pass a test, in place or in a copy. |
-| `sort_keys()`, `sort_values()` | Puts what's there now in order. |
-| `inverted()` | Turns every pair around. |
-| `a.compose(b)` | Follows `a` and then `b`, which is of the same kind. |
-
-| Also | What it does |
-|-|-|
-| `lists.to_set_multimap()`, `sets.to_list_multimap()` | Converts between the kinds. A set keeps the first of each repeat. |
-| `multimap.transitive_closure(relation)` | Pairs each key with all that it reaches in one or more steps. |
-| `multimap.reachable(relation, starts)` | Returns what just these keys reach, without building the closure. |
-| `multimap.plan(relation, starts)` | Puts the starts and all that they reach in stages, as above. |
-| `multimap.plan_with_limit(relation, starts, limit)` | Does the same, with at most `limit` parts in a stage. |
-| `multimap.cycles(relation)` | Returns the values of every part of the whole relation that's a cycle. |
-| `multimap.shortest_route(relation, starts, goal)` | Returns a shortest route from a start to the goal, with both ends, or none. It has at least one step, even if the goal is a start. |
-
-To group a Set or a range, make a list of it first: `group_by(set.keys(), key_of)`, or for `low..high`, `group_by(List.filled_by(high - low, at => low + at), key_of)`.
-
 ## Order
 - Keys, and a set's values, are in the order they arrived. Removing one moves the last into its place, as in a Map. `retain` and `filter` keep the order.
 - An inverted list has a value's keys in the order of the original's keys, once for each repeat.
@@ -126,21 +136,36 @@ To group a Set or a range, make a list of it first: `group_by(set.keys(), key_of
 - `==` ignores every order but that of a list's values. So two equal list multimaps can have different inverses, unless you sort their keys first.
 
 ## Cost
-The times here are rough, and can easily double on a slower or busier machine. They're for a built program with Ints as keys and values, unless they say otherwise. Text takes longer, and "paths" means Text of about 45 bytes.
+Most calls are fast, even on millions of pairs. The ones to watch are searching a long list, closing and composing.
 
-- Looking up, adding and removing take constant time on average, except that a list's `has` and `remove` take time in proportion to the key's values. To remove many of those, use `retain`.
-- `reachable`, `plan` and `shortest_route` take time and memory in proportion to their starts and the pairs on the way, and `cycles` in proportion to the whole relation. On a chain or a cycle of a million values, each takes under a second.
-- `plan_with_limit` grows as `plan` does, whatever the limit. Cutting up a stage of a million parts takes about a second or less.
-- Composing only looks at the first multimap and what that leads to in the second. With lists, it takes a step for each route through the two.
-- Composing sets takes about that long at worst, but is far faster where many routes bring a key the same values. Once a set in the second multimap has added little several times, it's compared as bits, up to 64 values at a time.
-- That doesn't help a set of under 16 values, or one that's under a 64th the size of all that has been given bits before it. So many unrelated groups are still slow. A relation with 200 groups of 200 values, and every pair within each group, takes about 5 s to compose with itself, or 15 s with paths as values.
-- A closure over n values can have n² pairs, and at worst takes time in proportion to n times the relation's size. Three layers of 2,000 values, where each has the whole of the next layer, take about a minute, or six minutes with paths as values.
-- Closing never costs more than a few times what it costs to call `reachable` on each key. Many closures are far faster, because they reuse finished searches. Closing 2,000 values that all reach each other takes up to about half a second, however they're linked, or 1 to 1.5 s with paths as values.
-- Say that 20,000 sources each include 300 of 2,000 headers, which all include one common header, and that includes 1,000 more. With short Text for names, closing this takes about 4 s, and composing the sources with the closed headers 1 to 2 s.
+### What's fast
+- Looking up, adding and removing take constant time on average, apart from a list's `has` and `remove`.
+- `reachable`, `plan`, `plan_with_limit` and `shortest_route` take time and memory in proportion to their starts and the pairs on the way, whatever the limit. `cycles` takes them in proportion to the whole relation.
+- Composing only looks at the first multimap and what that leads to, so the second can be huge. Composing sets is fast even where many routes bring a key the same values, as when every header includes a common one.
+- Closing never costs more than a few times what it costs to call `reachable` on each key. It's often far faster, as when all the values reach each other, because it reuses finished searches.
 
-test/large.stet times the bulk calls on one or two million pairs, and test/common_header.stet times that last project.
+### What's slow, and what to call instead
+- A list's `has` and `remove` take time in proportion to the key's values. To remove many of those, call `retain`. If you don't need repeats, use a set multimap.
+- A closure over n values can have n² pairs, and at worst takes time in proportion to n times the relation's size. Wide layers, where each value has the whole of the next layer, are that slow. If you only need what some keys reach, call `reachable`.
+- Composing lists takes a step for each route through the two. If you don't need the repeats, convert them to sets first.
+- Composing sets takes about that long at worst. The short cut for overlapping sets doesn't help very small ones, or ones that are small beside all that it has met before, so many unrelated groups are still slow. If you only need some keys' answers, `filter` the first multimap down to those.
+
+### Rough times
+These are for a built program, and can easily double on a slower or busier machine. They're for Ints as keys and values, unless they say otherwise. Text takes longer, and file paths can take several times as long.
+
+| Job | Time |
+|-|-|
+| Search, plan or find the cycles of a million values in a chain or a cycle | Up to a second |
+| Close 2,000 values that all reach each other | Up to half a second |
+| Close the includes of 20,000 sources, which each have 300 headers that share a common one, with short Text for names | 4 s |
+| Compose a relation with itself, where it has every pair within each of 200 groups of 200 values | 5 s |
+| Close three layers of 2,000 values, where each value has the whole of the next layer | A minute, or six with paths |
+
+To get times for your machine, build and run test/large.stet, which times the bulk calls, and test/common_header.stet, which times that project's includes.
 
 ## What's proved
+Stet's prover shows that these rules hold for every input, within the limits that follow them. `stet prove` checks them again.
+
 - No call leaves a key without values, and `size` is always the number of pairs.
 - `get`, `has`, `has_key`, `is_empty`, `keys`, `key_count` and `pairs` agree with what `groups` holds.
 - Adding, removing, replacing and filtering change just the pairs that they should, and a list's other values keep their order.
@@ -170,6 +195,8 @@ test/large.stet times the bulk calls on one or two million pairs, and test/commo
 - They assume the claims of std and of the `graph` and `bitset` packages.
 
 ### What's only tested
+The proofs don't cover the things below. `stet test --scripts` checks them on chosen and generated inputs.
+
 - The order of keys in a multimap that a call builds, such as by grouping, `filter`, converting, inverting, composing or closing, and the order of keys in `pairs`.
 - The order of an inverted list, and of a set's values wherever it isn't listed above.
 - Functions that keep state, and that yours is asked about each item once, in order, until it fails.
@@ -178,4 +205,4 @@ test/large.stet times the bulk calls on one or two million pairs, and test/commo
 - The order of a stage's parts, of the cycles and of the values in each, and which of several shortest routes you get.
 - The costs. test/growth.sh counts the work of editing, searching, planning, closing and composing sets at two sizes, on fixed and drawn shapes, and fails if it grows too fast. test/closure_cost.sh fails if closing any of 1,000 drawn relations takes over 4 times the work of calling `reachable` on each key.
 
-The tests also run both kinds, the closure, plans with and without a limit, cycles and routes against plain models, one of which has every order.
+The tests also run both kinds, the closure, plans with and without a limit, cycles and routes against slow, plain models. One of those also checks the order of keys and values after each edit.
